@@ -1,0 +1,22 @@
+# Notes
+
+## Open questions about the spec
+- **Must the folds at the spine nest?** The spec binds "along one fold", but only refuses a leaf
+  that isn't held by "a fold at the spine". Some foldings hold every leaf, yet leave pairs of leaves
+  side by side, where one line of stitches would miss some. These get their layout, with a note that
+  names each spread to sew through.
+- **Which step is responsible for a loose leaf?** Several folds and the choice of spine all play a
+  part. The one that's flagged is the first fold that lines the leaf's cut edge up with a crease,
+  since no later fold can part them. If the spine has no fold at all, the `spine` step is flagged.
+- **Which way does the book open?** Always as an English book does, with the spine on the reader's
+  left. So a spine at the top of the bundle gives pages that print sideways, and not a calendar.
+
+## Rules that must always hold
+1. A sheet that I print from the output reads upright and in order once I've folded and trimmed it.
+2. Every page is printed exactly once, and no part of the sheet is left without one.
+3. Every fold reverses the order of the layers that move and turns them over. It leaves the others
+   as they were, and never tears the paper.
+4. I never get a layout from which a leaf would fall out, and a sheet that would hold is never
+   refused as loose.
+5. When a leaf would fall out, I'm shown the step responsible, even inside a named sequence.
+6. Using a named sequence does just what writing its folds out would do.
