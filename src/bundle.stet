@@ -1,0 +1,181 @@
+// A sheet as it's folded: where each of its leaves lies, which way round, and in what order.
+import ./geometry { Axis, Edge, Extent, Fold }
+
+// A leaf's place on the front of the flat sheet, counted from 0.
+pub data Panel { column: Int, row: Int }
+
+// How a leaf lies along one axis. It covers the grid lines `at` to `at + 1`, and is mirrored if it
+// has been turned over along that axis an odd number of times.
+pub data Lie { at: Int, is_mirrored: Bool = false }
+
+pub data Leaf { panel: Panel, across: Lie, down: Lie }
+
+pub fn Leaf.along(self, axis: Axis) -> Lie {
+  match axis {
+    :across => @across
+    :down => @down
+  }
+}
+
+pub fn Leaf.is_front_up(self) -> Bool { @across.is_mirrored == @down.is_mirrored }
+
+// The edge of the flat leaf that now points toward `edge` of the bundle.
+pub fn Leaf.edge_toward(self, edge: Edge) -> Edge {
+  if @along(edge.axis).is_mirrored { edge.opposite() } else { edge }
+}
+
+fn Leaf.is_lifted(self, extent: Extent, fold: Fold) -> Bool {
+  require extent.allows(fold)
+
+  (@along(fold.edge.axis).at >= extent.crease(fold)) == fold.edge.is_far
+}
+
+fn Leaf.after(self, extent: Extent, fold: Fold) -> Leaf {
+  require extent.allows(fold)
+
+  // A leaf is turned over if it's lifted, and otherwise lies the same way round as before.
+  claim (result.is_front_up() != @is_front_up()) == @is_lifted(extent, fold)
+  claim if not @is_lifted(extent, fold) {
+    result.across.is_mirrored == @across.is_mirrored
+      and result.down.is_mirrored == @down.is_mirrored
+  }
+
+  before = @along(fold.edge.axis)
+  lie = Lie {
+    at: min(extent.line_after(fold, before.at), extent.line_after(fold, before.at + 1)),
+    is_mirrored: before.is_mirrored != @is_lifted(extent, fold),
+  }
+
+  match fold.edge.axis {
+    :across => Leaf { ..self, across: lie }
+    :down => Leaf { ..self, down: lie }
+  }
+}
+
+// The grid line on which an edge of the flat leaf now lies.
+spec fn line_of(leaf: Leaf, edge: Edge) -> Int {
+  lie = leaf.along(edge.axis)
+  if edge.is_far != lie.is_mirrored { lie.at + 1 } else { lie.at }
+}
+
+// Leaves that are neighbors on the flat sheet still meet along the whole edge between them.
+spec fn is_untorn(a: Leaf, b: Leaf) -> Bool {
+  is_beside = b.panel.column == a.panel.column + 1 and b.panel.row == a.panel.row
+  is_below = b.panel.row == a.panel.row + 1 and b.panel.column == a.panel.column
+  (not is_beside or (line_of(a, :right) == line_of(b, :left) and a.down == b.down))
+    and (not is_below or (line_of(a, :bottom) == line_of(b, :top) and a.across == b.across))
+}
+
+pub spec fn is_within(extent: Extent, column: Int, row: Int) -> Bool {
+  0 <= column < extent.columns and 0 <= row < extent.rows
+}
+
+// Where two leaves overlap, the one that's earlier in `leaves` is on top.
+pub type Bundle {
+  pub readonly sheet: Extent,
+  pub readonly extent: Extent,
+  pub readonly leaves: List<Leaf>,
+}
+  // Each panel of the sheet is in the bundle exactly once, and nothing else is.
+  claim @leaves.size == @sheet.columns * @sheet.rows
+  claim every panel: Panel {
+    @leaves.count(leaf => leaf.panel == panel)
+      == if is_within(@sheet, panel.column, panel.row) { 1 } else { 0 }
+  }
+  // No leaf sticks out of the bundle, and the paper isn't torn.
+  claim every leaf in @leaves { is_within(@extent, leaf.across.at, leaf.down.at) }
+  claim every a in @leaves {
+    every b in @leaves { is_untorn(a, b) }
+  }
+
+spec fn is_before(sheet: Extent, panel: Panel, column: Int, row: Int) -> Bool {
+  is_within(sheet, panel.column, panel.row)
+    and (panel.row < row or panel.row == row and panel.column < column)
+}
+
+// The sheet as it lies before the first fold, with its front up.
+pub fn Bundle.flat(sheet: Extent) -> Bundle {
+  claim result.sheet == sheet and result.extent == sheet
+  claim every leaf in result.leaves {
+    leaf.across == Lie { at: leaf.panel.column } and leaf.down == Lie { at: leaf.panel.row }
+  }
+
+  var leaves = List<Leaf>()
+  leaves.reserve(sheet.columns * sheet.rows)
+  for row in 0..sheet.rows {
+    invariant every panel: Panel {
+      leaves.count(leaf => leaf.panel == panel) == Int(is_before(sheet, panel, 0, row))
+    }
+
+    for column in 0..sheet.columns {
+      invariant every panel: Panel {
+        leaves.count(leaf => leaf.panel == panel) == Int(is_before(sheet, panel, column, row))
+      }
+
+      leaves.push(Leaf {
+        panel: Panel { column, row },
+        across: Lie { at: column },
+        down: Lie { at: row },
+      })
+    }
+  }
+
+  Bundle { sheet, extent: sheet, leaves }
+}
+
+pub fn Bundle.folded(self, fold: Fold) -> Bundle {
+  require @extent.allows(fold)
+  claim result.sheet == @sheet and result.extent == @extent.after(fold)
+
+  // The layers that move end up in reverse order, all above the others or all below them.
+  spec moved = @leaves.filter(leaf => leaf.is_lifted(@extent, fold)).reversed()
+  spec unmoved = @leaves.filter(leaf => not leaf.is_lifted(@extent, fold))
+  spec order = if fold.way == :over { moved + unmoved } else { unmoved + moved }
+  claim result.leaves.size == order.size
+  claim every depth, leaf in order { result.leaves[depth] == leaf.after(@extent, fold) }
+
+  extent = @extent
+  flap = @leaves.filter(leaf => leaf.is_lifted(extent, fold)).reversed()
+  rest = @leaves.filter(leaf => not leaf.is_lifted(extent, fold))
+  stacked = match fold.way {
+    :over => flap + rest
+    :under => rest + flap
+  }
+
+  proof permutation_partition(
+    @leaves,
+    leaf => leaf.is_lifted(extent, fold),
+    leaf => not leaf.is_lifted(extent, fold),
+  )
+  prove is_permutation(moved + unmoved, @leaves)
+  prove stacked.size == @leaves.size
+  prove is_permutation(stacked, @leaves)
+  prove every panel: Panel {
+    stacked.count(leaf => leaf.panel == panel) == @leaves.count(leaf => leaf.panel == panel)
+  }
+
+  prove every leaf in stacked { is_within(extent, leaf.across.at, leaf.down.at) }
+  leaves = stacked.map(leaf => leaf.after(extent, fold))
+  prove every a in stacked {
+    every b in stacked { is_untorn(a, b) }
+  }
+
+  prove every i in 0..leaves.size {
+    every j in 0..leaves.size { is_untorn(leaves[i], leaves[j]) }
+  } by {
+    stays_untorn(extent, fold, stacked[i], stacked[j])
+  }
+
+  prove every i in 0..leaves.size { leaves[i].panel == stacked[i].panel }
+  prove every panel: Panel {
+    leaves.count(leaf => leaf.panel == panel) == stacked.count(leaf => leaf.panel == panel)
+  }
+
+  Bundle { sheet: @sheet, extent: extent.after(fold), leaves }
+}
+
+proof fn stays_untorn(extent: Extent, fold: Fold, a: Leaf, b: Leaf) {
+  require extent.allows(fold), is_untorn(a, b)
+  require is_within(extent, a.across.at, a.down.at), is_within(extent, b.across.at, b.down.at)
+  claim is_untorn(a.after(extent, fold), b.after(extent, fold)) by { cases fold.edge }
+}
