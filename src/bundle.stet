@@ -4,6 +4,16 @@ import ./geometry { Axis, Edge, Extent, Fold }
 // A leaf's place on the front of the flat sheet, counted from 0.
 pub data Panel { column: Int, row: Int }
 
+// The panel across one of this panel's edges, which may be off the sheet.
+pub fn Panel.neighbor(self, edge: Edge) -> Panel {
+  match edge {
+    :left => Panel { ..self, column: @column - 1 }
+    :right => Panel { ..self, column: @column + 1 }
+    :top => Panel { ..self, row: @row - 1 }
+    :bottom => Panel { ..self, row: @row + 1 }
+  }
+}
+
 // How a leaf lies along one axis. It covers the grid lines `at` to `at + 1`, and is mirrored if it
 // has been turned over along that axis an odd number of times.
 pub data Lie { at: Int, is_mirrored: Bool = false }
@@ -53,7 +63,7 @@ fn Leaf.after(self, extent: Extent, fold: Fold) -> Leaf {
 }
 
 // The grid line on which an edge of the flat leaf now lies.
-spec fn line_of(leaf: Leaf, edge: Edge) -> Int {
+pub spec fn line_of(leaf: Leaf, edge: Edge) -> Int {
   lie = leaf.along(edge.axis)
   if edge.is_far != lie.is_mirrored { lie.at + 1 } else { lie.at }
 }

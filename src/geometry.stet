@@ -31,6 +31,13 @@ pub fn Extent.along(self, axis: Axis) -> Length {
   }
 }
 
+pub const one_leaf = Extent { columns: 1, rows: 1 }
+
+// The grid line on which an edge lies.
+pub fn Extent.line_at(self, edge: Edge) -> Int {
+  if edge.is_far { @along(edge.axis) } else { 0 }
+}
+
 // Whether the flap ends up on top of the rest of the bundle, or beneath it.
 pub type Way = over | under
 

@@ -1,0 +1,79 @@
+// Whether a folded bundle can be bound, and which fold is responsible if it can't.
+//
+// Trimming cuts every fold but those at the spine. So a leaf stays in the book only if the paper
+// carries on around the spine into another leaf. It's loose if the sheet ends there instead.
+import ./bundle { Bundle, Leaf, Panel, line_of }
+import ./geometry { Edge, Extent, Fold, one_leaf }
+
+// The edges of the folded bundle that become the book's spine and the top of its pages.
+pub data Binding { spine: Edge, head: Edge } where spine.axis != head.axis
+
+// Whether `b` is the next panel after `a`, toward `edge` of the flat sheet.
+spec fn adjoins(a: Panel, edge: Edge, b: Panel) -> Bool {
+  step = if edge.is_far { 1 } else { -1 }
+  match edge.axis {
+    :across => b.row == a.row and b.column == a.column + step
+    :down => b.column == a.column and b.row == a.row + step
+  }
+}
+
+// The two leaves are one piece of paper, and the edge that they share lies along the spine.
+spec fn are_joined_at(spine: Edge, a: Leaf, b: Leaf) -> Bool {
+  spine_line = if spine.is_far { 1 } else { 0 }
+  [spine, spine.opposite()].any(
+    edge => adjoins(a.panel, edge, b.panel)
+      and line_of(a, edge) == spine_line
+      and line_of(b, edge.opposite()) == spine_line
+  )
+}
+
+pub spec fn is_held(bundle: Bundle, spine: Edge, leaf: Leaf) -> Bool {
+  any other in bundle.leaves { are_joined_at(spine, leaf, other) }
+}
+
+// The edge of the sheet at which this leaf ends, if that's what it has at the spine.
+pub fn cut_edge_at_spine(bundle: Bundle, spine: Edge, leaf: Leaf) -> Edge? {
+  require bundle.extent == one_leaf
+  claim if bundle.leaves.has(leaf) { (result is none) == is_held(bundle, spine, leaf) }
+
+  edge = leaf.edge_toward(spine)
+  next = leaf.panel.neighbor(edge)
+  is_on_sheet = 0 <= next.column < bundle.sheet.columns and 0 <= next.row < bundle.sheet.rows
+  if is_on_sheet { none } else { edge }
+}
+
+// A bundle that's ready to be bound and trimmed. Only a Signature can be given a layout.
+pub type Signature { pub readonly bundle: Bundle, pub readonly binding: Binding }
+  claim @bundle.extent == one_leaf
+  claim every leaf in @bundle.leaves { is_held(@bundle, @binding.spine, leaf) }
+
+// Returns none if a leaf would fall out.
+pub fn bind(bundle: Bundle, binding: Binding) -> Signature? {
+  require bundle.extent == one_leaf
+  claim (result is not none) == every leaf in bundle.leaves { is_held(bundle, binding.spine, leaf) }
+  claim if result is some(signature) { signature.bundle == bundle and signature.binding == binding }
+
+  for leaf in bundle.leaves {
+    if cut_edge_at_spine(bundle, binding.spine, leaf) is not none { return none }
+  }
+
+  Signature { bundle, binding }
+}
+
+// The index of the first fold that lines up `cut_edge` of the sheet with a crease. Later folds move
+// the two together, so from then on that crease can't be the spine without leaving leaves loose.
+pub fn fold_that_strands(sheet: Extent, folds: [Fold], cut_edge: Edge) -> Size? {
+  var extent = sheet, edge_line = sheet.line_at(cut_edge), creases = List<Int>()
+  for index, fold in folds {
+    if fold.edge.axis == cut_edge.axis {
+      creases.push(extent.crease(fold))
+      for edit crease in creases { crease = extent.line_after(fold, crease) }
+      edge_line = extent.line_after(fold, edge_line)
+      if creases.has(edge_line) { return index }
+    }
+
+    extent = extent.after(fold)
+  }
+
+  none
+}
