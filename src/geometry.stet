@@ -20,6 +20,21 @@ pub fn Edge.opposite(self) -> Edge {
   }
 }
 
+// The next edge, going clockwise.
+pub fn Edge.clockwise(self) -> Edge {
+  match self {
+    :left => :top
+    :top => :right
+    :right => :bottom
+    :bottom => :left
+  }
+}
+
+// What this edge looks like from the other side, after turning the paper over from left to right.
+pub fn Edge.from_behind(self) -> Edge {
+  if @axis == :across { @opposite() } else { self }
+}
+
 pub type Length = Int where it >= 1
 
 pub data Extent { columns: Length, rows: Length }

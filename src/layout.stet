@@ -1,0 +1,147 @@
+// Which page prints on each panel of the flat sheet, and which way up.
+import ./binding { Binding, Signature }
+import ./bundle { Leaf, Panel, is_within }
+import ./geometry { Edge, Extent }
+
+// The back is always seen as it lies after the sheet is turned over from left to right.
+pub type Side = front | back
+
+// `head` is where the top of the page points, for someone who's looking at its side of the sheet.
+pub data Page { number: Int, head: Edge }
+
+data PrintedLeaf { front: Page, back: Page }
+
+// A place for one page. Its column is counted from the left of the side that it's on.
+pub data Spot { side: Side, column: Int, row: Int }
+
+pub type Layout { pub readonly sheet: Extent, leaves: Map<Panel, PrintedLeaf> }
+  // No part of the sheet is left without its pages.
+  claim every panel: Panel {
+    if is_within(@sheet, panel.column, panel.row) { @leaves.has(panel) }
+  }
+
+pub fn Layout.page_at(self, spot: Spot) -> Page {
+  require 0 <= spot.column < @sheet.columns, 0 <= spot.row < @sheet.rows
+  claim never panics
+
+  column = if spot.side == :front { spot.column } else { @sheet.columns - 1 - spot.column }
+  leaf = @leaves.get(Panel { column, row: spot.row }) else panic("every panel has its pages")
+  if spot.side == :front { leaf.front } else { leaf.back }
+}
+
+// A reader holds the book with its spine on the left and its head up. Returns whether that leaves
+// the top of the bundle facing them.
+fn opens_from_top(binding: Binding) -> Bool { binding.spine.clockwise() == binding.head }
+
+// Where a leaf comes in the book, counted from 0, given its depth in the bundle.
+pub fn leaf_index(binding: Binding, leaf_count: Int, depth: Int) -> Int {
+  if opens_from_top(binding) { depth } else { leaf_count - 1 - depth }
+}
+
+fn print_leaf(leaf: Leaf, binding: Binding, first_page: Int) -> PrintedLeaf {
+  head = leaf.edge_toward(binding.head)
+  is_front_first = leaf.is_front_up() == opens_from_top(binding)
+  PrintedLeaf {
+    front: Page { number: if is_front_first { first_page } else { first_page + 1 }, head },
+    back: Page {
+      number: if is_front_first { first_page + 1 } else { first_page },
+      head: head.from_behind(),
+    },
+  }
+}
+
+// Numbers the pages from `first_page`.
+pub fn impose(signature: Signature, first_page: Int) -> Layout {
+  claim result.sheet == signature.bundle.sheet
+
+  // Someone who turns the pages of the folded sheet finds each of them upright and in order.
+  claim every depth, leaf in signature.bundle.leaves {
+    Panel { column, row } = leaf.panel
+    front = result.page_at(Spot { side: :front, column, row })
+    back = result.page_at(Spot { side: :back, column: result.sheet.columns - 1 - column, row })
+    reads_right(signature, first_page, depth, leaf, front, back)
+  }
+
+  // The sheet has a page for each of its spots, and no two spots get the same one.
+  claim every spot: Spot {
+    if is_within(result.sheet, spot.column, spot.row) {
+      0 <= result.page_at(spot).number - first_page < 2 * result.sheet.columns * result.sheet.rows
+    }
+  }
+
+  claim every a: Spot {
+    every b: Spot {
+      if a != b
+          and is_within(result.sheet, a.column, a.row)
+          and is_within(result.sheet, b.column, b.row) {
+        result.page_at(a).number != result.page_at(b).number
+      }
+    }
+  }
+
+  stack = signature.bundle.leaves
+  var leaves = Map<Panel, PrintedLeaf>()
+  for depth, leaf in stack {
+    invariant every d in 0..depth {
+      leaves.get(stack[d].panel) is some(printed)
+        and reads_right(signature, first_page, d, stack[d], printed.front, printed.back)
+    }
+
+    index = leaf_index(signature.binding, stack.size, depth)
+    leaves[leaf.panel] = print_leaf(leaf, signature.binding, first_page + 2 * index)
+  }
+
+  Layout { sheet: signature.bundle.sheet, leaves }
+}
+
+// The rest describes a reader, who goes from the ink on the sheet to the book. It works with
+// vectors on the table, with x to the right and y toward the bottom.
+
+spec fn x_of(edge: Edge) -> Int {
+  match edge {
+    :left => -1
+    :right => 1
+    :top | :bottom => 0
+  }
+}
+
+spec fn y_of(edge: Edge) -> Int {
+  match edge {
+    :top => -1
+    :bottom => 1
+    :left | :right => 0
+  }
+}
+
+spec fn sign(is_reversed: Bool) -> Int {
+  if is_reversed { -1 } else { 1 }
+}
+
+// Whether a page that's printed on this side of the leaf has its top at `head` of the bundle.
+spec fn is_upright(page: Page, side: Side, leaf: Leaf, head: Edge) -> Bool {
+  x_of(page.head) * sign(side == :back) * sign(leaf.across.is_mirrored) == x_of(head)
+    and y_of(page.head) * sign(leaf.down.is_mirrored) == y_of(head)
+}
+
+// How many pages the reader passes before coming to this side of the leaf.
+spec fn pages_before(signature: Signature, depth: Int, leaf: Leaf, side: Side) -> Int {
+  faces_up = sign(side == :back) * sign(leaf.across.is_mirrored) * sign(leaf.down.is_mirrored) > 0
+  from_top = 2 * depth + if faces_up { 0 } else { 1 }
+  Binding { spine, head } = signature.binding
+  is_spine_on_left = x_of(spine) * y_of(head) - y_of(spine) * x_of(head) > 0
+  if is_spine_on_left { from_top } else { 2 * signature.bundle.leaves.size - 1 - from_top }
+}
+
+spec fn reads_right(
+  signature: Signature,
+  first_page: Int,
+  depth: Int,
+  leaf: Leaf,
+  front: Page,
+  back: Page,
+) -> Bool {
+  front.number == first_page + pages_before(signature, depth, leaf, :front)
+    and back.number == first_page + pages_before(signature, depth, leaf, :back)
+    and is_upright(front, :front, leaf, signature.binding.head)
+    and is_upright(back, :back, leaf, signature.binding.head)
+}
