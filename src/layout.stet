@@ -1,7 +1,7 @@
 // Which page prints on each panel of the flat sheet, and which way up.
 import ./binding { Binding, Signature }
 import ./bundle { Leaf, Panel, is_within }
-import ./geometry { Edge, Extent }
+import ./geometry { Axis, Edge, Extent }
 
 // The back is always seen as it lies after the sheet is turned over from left to right.
 pub type Side = front | back
@@ -14,7 +14,12 @@ data PrintedLeaf { front: Page, back: Page }
 // A place for one page. Its column is counted from the left of the side that it's on.
 pub data Spot { side: Side, column: Int, row: Int }
 
-pub type Layout { pub readonly sheet: Extent, leaves: Map<Panel, PrintedLeaf> }
+pub type Layout {
+  pub readonly sheet: Extent,
+  pub readonly first_page: Int,
+  spine_axis: Axis,
+  leaves: Map<Panel, PrintedLeaf>,
+}
   // No part of the sheet is left without its pages.
   claim every panel: Panel {
     if is_within(@sheet, panel.column, panel.row) { @leaves.has(panel) }
@@ -27,6 +32,14 @@ pub fn Layout.page_at(self, spot: Spot) -> Page {
   column = if spot.side == :front { spot.column } else { @sheet.columns - 1 - spot.column }
   leaf = @leaves.get(Panel { column, row: spot.row }) else panic("every panel has its pages")
   if spot.side == :front { leaf.front } else { leaf.back }
+}
+
+pub fn Layout.last_page(self) -> Int { @first_page + (2 * @sheet.columns * @sheet.rows - 1) }
+
+// Whether a grid line of the flat sheet ends up at the spine. The lines along an axis go to the
+// spine and to the opposite edge in turn, and the sheet's own edges never lie at the spine.
+pub fn Layout.is_spine(self, axis: Axis, line: Int) -> Bool {
+  axis == @spine_axis and line % 2 == 1
 }
 
 // A reader holds the book with its spine on the left and its head up. Returns whether that leaves
@@ -52,7 +65,7 @@ fn print_leaf(leaf: Leaf, binding: Binding, first_page: Int) -> PrintedLeaf {
 
 // Numbers the pages from `first_page`.
 pub fn impose(signature: Signature, first_page: Int) -> Layout {
-  claim result.sheet == signature.bundle.sheet
+  claim result.sheet == signature.bundle.sheet and result.first_page == first_page
 
   // Someone who turns the pages of the folded sheet finds each of them upright and in order.
   claim every depth, leaf in signature.bundle.leaves {
@@ -91,7 +104,12 @@ pub fn impose(signature: Signature, first_page: Int) -> Layout {
     leaves[leaf.panel] = print_leaf(leaf, signature.binding, first_page + 2 * index)
   }
 
-  Layout { sheet: signature.bundle.sheet, leaves }
+  Layout {
+    sheet: signature.bundle.sheet,
+    first_page,
+    spine_axis: signature.binding.spine.axis,
+    leaves,
+  }
 }
 
 // The rest describes a reader, who goes from the ink on the sheet to the book. It works with

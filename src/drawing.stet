@@ -1,0 +1,76 @@
+// Draws layouts as text.
+import ./geometry { Edge }
+import ./layout { Layout, Side, Spot }
+
+const key = "Each arrow points to the top of its page. Double lines are the folds at the spine.\n"
+
+table arrow(head: Edge) -> Str {
+  :left   => "←"
+  :right  => "→"
+  :top    => "↑"
+  :bottom => "↓"
+}
+
+// The horizontal lines of the grid, with the characters where they meet the vertical ones.
+table Rule | start: Str | stroke: Str | crossing: Str | spine_crossing: Str | end: Str {
+  top      | "┌"        | "─"         | "┬"           | "╥"                 | "┐"
+  middle   | "├"        | "─"         | "┼"           | "╫"                 | "┤"
+  spine    | "╞"        | "═"         | "╪"           | "╬"                 | "╡"
+  bottom   | "└"        | "─"         | "┴"           | "╨"                 | "┘"
+}
+
+fn add_rule(edit out: Text, layout: Layout, rule: Rule, cell_width: Int) {
+  out.add(rule.start)
+  for column in 0..layout.sheet.columns {
+    if column > 0 {
+      out.add(if layout.is_spine(:across, column) { rule.spine_crossing } else { rule.crossing })
+    }
+
+    out.add(rule.stroke.repeat(cell_width))
+  }
+
+  out.add("{rule.end}\n")
+}
+
+fn add_side(edit out: Text, layout: Layout, side: Side) {
+  digits = "{layout.last_page()}".size
+  cell_width = digits + 4  // There's an arrow and three spaces too.
+
+  for row in 0..layout.sheet.rows {
+    rule: Rule = if row == 0 {
+      :top
+    } else if layout.is_spine(:down, row) {
+      :spine
+    } else {
+      :middle
+    }
+
+    add_rule(edit out, layout, rule, cell_width)
+
+    for column in 0..layout.sheet.columns {
+      page = layout.page_at(Spot { side, column, row })
+      out.add(if layout.is_spine(:across, column) { "║" } else { "│" })
+      out.add(" {"{page.number}".pad_start(digits)} {arrow(page.head)} ")
+    }
+
+    out.add("│\n")
+  }
+
+  add_rule(edit out, layout, :bottom, cell_width)
+}
+
+// Draws both sides of each sheet.
+pub fn draw(layouts: [Layout]) -> Text {
+  var out = ""
+  for index, layout in layouts {
+    out.add("Sheet {index + 1}: {layout.sheet.columns} x {layout.sheet.rows} leaves, ")
+    out.add("pages {layout.first_page}-{layout.last_page()}\n")
+    out.add("\nFront\n")
+    add_side(edit out, layout, :front)
+    out.add("\nBack (turn the sheet over from left to right)\n")
+    add_side(edit out, layout, :back)
+    out.add("\n")
+  }
+
+  out + key
+}
