@@ -1,0 +1,25 @@
+// What's wrong with a script, and how that's shown to its author.
+
+// `line` is counted from 1. Each of the `notes` is a sentence.
+pub data Problem { line: Int, message: Text, notes: List<Text> = [] }
+
+fn add_place(edit out: List<Text>, file: Str, source: [Str], line: Int, message: Str) {
+  out.push("{file}:{line}: {message}")
+
+  // An empty script has no line to quote.
+  if source.get(line - 1) is some(text) { out.push("{"{line}".pad_start(5)} | {text.trim()}") }
+}
+
+// `source` has the lines of the script that's called `file`.
+pub fn Problem.describe(self, file: Str, source: [Str]) -> Text {
+  var out = List<Text>()
+  add_place(edit out, file, source, @line, "error: {@message}")
+  for note in @notes { out.push("  {note}") }
+  out.join("\n")
+}
+
+test "a problem quotes its line" {
+  problem = Problem { line: 2, message: "no such edge", notes: ["Try left."] }
+  expect problem.describe("a.fold", ["sheet 2 x 1", "  spine up"])
+    == "a.fold:2: error: no such edge\n    2 | spine up\n  Try left."
+}

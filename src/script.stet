@@ -1,0 +1,158 @@
+// Reads a script, which has one statement on each line. README.md describes the language.
+import ./binding { Binding }
+import ./geometry { Edge, Extent, Length, Way }
+import ./problem { Problem }
+
+// A fold with no `flap` folds the bundle in half, however large it is by then.
+pub data FoldStep { edge: Edge, way: Way, flap: Length? }
+
+pub data Step { line: Int, fold: FoldStep }
+
+pub data SheetPlan { sheet: Extent, steps: List<Step>, binding: Binding, spine_line: Int }
+
+pub data Script { sheets: List<SheetPlan> = [] }
+
+// The most items that a list can have.
+const max_leaves = 1 << 48
+
+// What's wrong with one statement. `parse` adds its line.
+data Mistake { message: Text }
+
+fn read_edge(word: Str) -> Edge {
+  Edge.from_name(word)
+    else fail Mistake { message: "`{word}` isn't an edge: write left, right, top or bottom" }
+}
+
+fn read_length(word: Str) -> Length {
+  if word.is_empty() or not word.bytes.all(byte => byte.is_digit()) {
+    fail Mistake { message: "expected a number of leaves, but found `{word}`" }
+  }
+
+  number = word.parse_digits(10) else fail Mistake { message: "{word} is too large a number" }
+  Length.of(number) else fail Mistake { message: "a number of leaves has to be at least 1" }
+}
+
+// sheet COLUMNS x ROWS
+fn read_sheet(words: [Str]) -> Extent {
+  size = words.join(" ")
+  (before, after) = size.cut('x')
+  if before.is_blank() or (after else "").is_blank() {
+    fail Mistake { message: "write a sheet as `sheet COLUMNS x ROWS`, as in `sheet 4 x 2`" }
+  }
+
+  sheet = Extent { columns: read_length(before.trim()), rows: read_length((after else "").trim()) }
+  if sheet.columns > max_leaves / sheet.rows {
+    fail Mistake { message: "this sheet has more leaves than a computer can hold" }
+  }
+
+  sheet
+}
+
+// fold EDGE [COUNT] over|under OPPOSITE
+fn read_fold(words: [Str]) -> FoldStep {
+  if not (3 <= words.size <= 4) {
+    fail Mistake {
+      message: "write a fold as in `fold left over right` or `fold top 1 under bottom`",
+    }
+  }
+
+  edge = read_edge(words[0])
+  flap: Length? = if words.size == 4 { read_length(words[1]) } else { none }
+  way_word = words[words.size - 2]
+  way = Way.from_name(way_word)
+    else fail Mistake { message: "expected `over` or `under`, but found `{way_word}`" }
+  if read_edge(words[words.size - 1]) != edge.opposite() {
+    fail Mistake {
+      message: "the {edge.name} edge can only be folded {way.name} the {edge.opposite().name}",
+    }
+  }
+
+  FoldStep { edge, way, flap }
+}
+
+// spine EDGE [head EDGE]
+fn read_binding(words: [Str]) -> Binding {
+  match words {
+    [word] => {
+      spine = read_edge(word)
+      Binding { spine, head: if spine.axis == :across { :top } else { :left } }
+    }
+    [spine_word, "head", head_word] => {
+      spine = read_edge(spine_word)
+      head = read_edge(head_word)
+      if head.axis == spine.axis {
+        fail Mistake { message: "the head has to be one of the two edges that meet the spine" }
+      }
+
+      Binding { spine, head }
+    }
+    else => fail Mistake { message: "write a spine as in `spine left` or `spine top head right`" }
+  }
+}
+
+// A sheet whose spine hasn't been picked yet.
+data OpenSheet { line: Int, sheet: Extent, steps: List<Step> = [] }
+
+type Parser { script: Script = Script {}, open_sheet: OpenSheet? = none }
+
+fn Parser.start_sheet(edit self, line: Int, sheet: Extent) {
+  if @open_sheet is some(open) {
+    fail Mistake {
+      message: "the sheet from line {open.line} needs a `spine` before another starts",
+    }
+  }
+
+  @open_sheet = OpenSheet { line, sheet }
+}
+
+fn Parser.add_step(edit self, step: Step) {
+  edit open = @open_sheet
+    else fail Mistake { message: "there's no sheet to fold: folds go between `sheet` and `spine`" }
+  open.steps.push(step)
+}
+
+fn Parser.finish_sheet(edit self, line: Int, binding: Binding) {
+  open = @open_sheet.take() else fail Mistake {
+    message: "there's no sheet to bind: each `sheet` has one `spine`, after its folds",
+  }
+
+  @script.sheets.push(SheetPlan { sheet: open.sheet, steps: open.steps, binding, spine_line: line })
+}
+
+fn Parser.read_statement(edit self, line: Int, keyword: Str, words: [Str]) {
+  match keyword {
+    "sheet" => @start_sheet(line, read_sheet(words))
+    "fold" => @add_step(Step { line, fold: read_fold(words) })
+    "spine" => @finish_sheet(line, read_binding(words))
+    else => fail Mistake { message: "expected sheet, fold or spine, but found `{keyword}`" }
+  }
+}
+
+// Fails with the first Problem.
+pub fn parse(source: [Str]) -> Script {
+  var parser = Parser {}
+  for index, text in source {
+    line = index + 1
+    words = text.cut('#').0.words().list()
+    [keyword, ..] = words else continue
+    parser.read_statement(line, keyword, words[1..]) catch mistake {
+      fail Problem { line, message: mistake.message }
+    }
+  }
+
+  if parser.open_sheet is some(open) {
+    fail Problem {
+      line: open.line,
+      message: "this sheet has no spine: end its folds with a line such as `spine left`",
+    }
+  }
+
+  if parser.script.sheets.is_empty() {
+    fail Problem {
+      line: max(source.size, 1),
+      message: "the script has no sheet: start one with a line such as `sheet 4 x 2`",
+    }
+  }
+
+  parser.script
+}

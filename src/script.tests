@@ -1,0 +1,55 @@
+// Takes a script with a semicolon between its lines, and returns what's wrong with it.
+fn mistake(script: Str) -> Text {
+  _ = parse(script.split(';').list()) catch problem { return "{problem.line}: {problem.message}" }
+  "none"
+}
+
+test "a script is read, whatever its spacing and comments" {
+  script = parse("# A note\n\n sheet 3x2\r\nfold\ttop 1  under bottom# why\nspine top".lines())
+  steps = [Step { line: 4, fold: FoldStep { edge: :top, way: :under, flap: 1 } }]
+  binding = Binding { spine: :top, head: :left }
+
+  expect script.sheets
+    == [SheetPlan { sheet: Extent { columns: 3, rows: 2 }, steps, binding, spine_line: 5 }]
+}
+
+test read_binding {
+  ["right"]                => Binding { spine: :right, head: :top }
+  ["bottom"]               => Binding { spine: :bottom, head: :left }
+  ["top", "head", "right"] => Binding { spine: :top, head: :right }
+}
+
+test "a sheet's size is checked" {
+  expect mistake(each("sheet", "sheet 4", "sheet 4 x", "sheet x 2"))
+    == "1: write a sheet as `sheet COLUMNS x ROWS`, as in `sheet 4 x 2`"
+  expect mistake("sheet 0 x 2") == "1: a number of leaves has to be at least 1"
+  expect mistake("sheet -4 x 2") == "1: expected a number of leaves, but found `-4`"
+  expect mistake("sheet 4 x 2 2") == "1: expected a number of leaves, but found `2 2`"
+  expect mistake("sheet 1 x 9223372036854775808") == "1: 9223372036854775808 is too large a number"
+  expect mistake("sheet 4294967296 x 4294967296")
+    == "1: this sheet has more leaves than a computer can hold"
+}
+
+test mistake {
+  "fold left"              => "1: write a fold as in `fold left over right` or `fold top 1 under bottom`"
+  "fold up over down"      => "1: `up` isn't an edge: write left, right, top or bottom"
+  "fold left onto right"   => "1: expected `over` or `under`, but found `onto`"
+  "fold left over top"     => "1: the left edge can only be folded over the right"
+  "fold left 0 over right" => "1: a number of leaves has to be at least 1"
+  "spine"                  => "1: write a spine as in `spine left` or `spine top head right`"
+  "spine left head right"  => "1: the head has to be one of the two edges that meet the spine"
+  "crease"                 => "1: expected sheet, fold or spine, but found `crease`"
+}
+
+test "statements have to come in order" {
+  expect mistake("sheet 2x1; spine left; fold left over right")
+    == "3: there's no sheet to fold: folds go between `sheet` and `spine`"
+  expect mistake("sheet 2x1; spine left; spine left")
+    == "3: there's no sheet to bind: each `sheet` has one `spine`, after its folds"
+  expect mistake("sheet 2x1; sheet 2x1")
+    == "2: the sheet from line 1 needs a `spine` before another starts"
+  expect mistake("sheet 2x1; fold left over right")
+    == "1: this sheet has no spine: end its folds with a line such as `spine left`"
+  expect mistake("# nothing")
+    == "1: the script has no sheet: start one with a line such as `sheet 4 x 2`"
+}
