@@ -8,7 +8,13 @@ pub data FoldStep { edge: Edge, way: Way, flap: Length? }
 
 pub data Step { line: Int, fold: FoldStep }
 
-pub data SheetPlan { sheet: Extent, steps: List<Step>, binding: Binding, spine_line: Int }
+pub data SheetPlan {
+  sheet: Extent,
+  first_page: Int,
+  steps: List<Step>,
+  binding: Binding,
+  spine_line: Int,
+}
 
 pub data Script { sheets: List<SheetPlan> = [] }
 
@@ -40,12 +46,7 @@ fn read_sheet(words: [Str]) -> Extent {
     fail Mistake { message: "write a sheet as `sheet COLUMNS x ROWS`, as in `sheet 4 x 2`" }
   }
 
-  sheet = Extent { columns: read_length(before.trim()), rows: read_length((after else "").trim()) }
-  if sheet.columns > max_leaves / sheet.rows {
-    fail Mistake { message: "this sheet has more leaves than a computer can hold" }
-  }
-
-  sheet
+  Extent { columns: read_length(before.trim()), rows: read_length((after else "").trim()) }
 }
 
 // fold EDGE [COUNT] over|under OPPOSITE
@@ -91,9 +92,9 @@ fn read_binding(words: [Str]) -> Binding {
 }
 
 // A sheet whose spine hasn't been picked yet.
-data OpenSheet { line: Int, sheet: Extent, steps: List<Step> = [] }
+data OpenSheet { line: Int, sheet: Extent, first_page: Int, steps: List<Step> = [] }
 
-type Parser { script: Script = Script {}, open_sheet: OpenSheet? = none }
+type Parser { script: Script = Script {}, leaf_count: Int = 0, open_sheet: OpenSheet? = none }
 
 fn Parser.start_sheet(edit self, line: Int, sheet: Extent) {
   if @open_sheet is some(open) {
@@ -102,7 +103,12 @@ fn Parser.start_sheet(edit self, line: Int, sheet: Extent) {
     }
   }
 
-  @open_sheet = OpenSheet { line, sheet }
+  if sheet.columns > (max_leaves - @leaf_count) / sheet.rows {
+    fail Mistake { message: "this makes more leaves than a computer can hold" }
+  }
+
+  @open_sheet = OpenSheet { line, sheet, first_page: 2 * @leaf_count + 1 }
+  @leaf_count += sheet.columns * sheet.rows
 }
 
 fn Parser.add_step(edit self, step: Step) {
@@ -116,7 +122,13 @@ fn Parser.finish_sheet(edit self, line: Int, binding: Binding) {
     message: "there's no sheet to bind: each `sheet` has one `spine`, after its folds",
   }
 
-  @script.sheets.push(SheetPlan { sheet: open.sheet, steps: open.steps, binding, spine_line: line })
+  @script.sheets.push(SheetPlan {
+    sheet: open.sheet,
+    first_page: open.first_page,
+    steps: open.steps,
+    binding,
+    spine_line: line,
+  })
 }
 
 fn Parser.read_statement(edit self, line: Int, keyword: Str, words: [Str]) {

@@ -9,8 +9,15 @@ test "a script is read, whatever its spacing and comments" {
   steps = [Step { line: 4, fold: FoldStep { edge: :top, way: :under, flap: 1 } }]
   binding = Binding { spine: :top, head: :left }
 
-  expect script.sheets
-    == [SheetPlan { sheet: Extent { columns: 3, rows: 2 }, steps, binding, spine_line: 5 }]
+  expect script.sheets == [
+    SheetPlan {
+      sheet: Extent { columns: 3, rows: 2 },
+      first_page: 1,
+      steps,
+      binding,
+      spine_line: 5,
+    },
+  ]
 }
 
 test read_binding {
@@ -27,7 +34,9 @@ test "a sheet's size is checked" {
   expect mistake("sheet 4 x 2 2") == "1: expected a number of leaves, but found `2 2`"
   expect mistake("sheet 1 x 9223372036854775808") == "1: 9223372036854775808 is too large a number"
   expect mistake("sheet 4294967296 x 4294967296")
-    == "1: this sheet has more leaves than a computer can hold"
+    == "1: this makes more leaves than a computer can hold"
+  expect mistake("sheet 16777216 x 16777216; spine left; sheet 1 x 1")
+    == "3: this makes more leaves than a computer can hold"
 }
 
 test mistake {

@@ -1,0 +1,37 @@
+// Runs a script: folds each of its sheets, binds it and lays out its pages.
+import ./binding { bind }
+import ./bundle { Bundle }
+import ./folding { plan_folds }
+import ./layout { Layout, impose }
+import ./problem { Problem }
+import ./script { SheetPlan, parse }
+
+// One bad sheet spoils the book, so a refusal comes with no layout at all.
+pub data Refusal { problems: List<Problem> }
+
+fn lay_out(plan: SheetPlan) -> Layout {
+  folds = plan_folds(plan) catch problem { fail Refusal { problems: [problem] } }
+  var folded = Bundle.flat(plan.sheet)
+  for planned in folds { folded = folded.folded(planned.fold) }
+
+  signature = bind(folded, plan.binding) else fail Refusal {
+    problems: [Problem { line: plan.spine_line, message: "leaves would fall out" }],
+  }
+
+  impose(signature, plan.first_page)
+}
+
+// Returns a layout for each sheet, or fails with a Refusal that has the problems of them all.
+pub fn evaluate(source: [Str]) -> List<Layout> {
+  parsed = parse(source) catch problem { fail Refusal { problems: [problem] } }
+  var layouts = List<Layout>(), problems = List<Problem>()
+  for plan in parsed.sheets {
+    layouts.push(lay_out(plan) catch refusal {
+      problems.extend(refusal.problems)
+      continue
+    })
+  }
+
+  if not problems.is_empty() { fail Refusal { problems } }
+  layouts
+}
