@@ -3,8 +3,9 @@ import ./binding { bind }
 import ./bundle { Bundle }
 import ./folding { plan_folds }
 import ./layout { Layout, impose }
+import ./loose { explain_loose_leaves }
 import ./problem { Problem }
-import ./script { SheetPlan, parse }
+import ./script { Script, SheetPlan, parse }
 
 // One bad sheet spoils the book, so a refusal comes with no layout at all.
 pub data Refusal { problems: List<Problem> }
@@ -14,16 +15,21 @@ fn lay_out(plan: SheetPlan) -> Layout {
   var folded = Bundle.flat(plan.sheet)
   for planned in folds { folded = folded.folded(planned.fold) }
 
-  signature = bind(folded, plan.binding) else fail Refusal {
-    problems: [Problem { line: plan.spine_line, message: "leaves would fall out" }],
-  }
-
+  signature = bind(folded, plan.binding)
+    else fail Refusal { problems: explain_loose_leaves(plan, folds, folded) }
   impose(signature, plan.first_page)
 }
 
 // Returns a layout for each sheet, or fails with a Refusal that has the problems of them all.
 pub fn evaluate(source: [Str]) -> List<Layout> {
   parsed = parse(source) catch problem { fail Refusal { problems: [problem] } }
+  lay_out_all(parsed)
+}
+
+fn lay_out_all(parsed: Script) -> List<Layout> {
+  // No sheet is dropped from a book that's accepted.
+  claim if succeeds { result.size == parsed.sheets.size }
+
   var layouts = List<Layout>(), problems = List<Problem>()
   for plan in parsed.sheets {
     layouts.push(lay_out(plan) catch refusal {
@@ -32,6 +38,6 @@ pub fn evaluate(source: [Str]) -> List<Layout> {
     })
   }
 
-  if not problems.is_empty() { fail Refusal { problems } }
+  if layouts.size < parsed.sheets.size { fail Refusal { problems } }
   layouts
 }

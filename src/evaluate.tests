@@ -40,3 +40,51 @@ test "every sheet's problem is reported" {
     "8: the bundle is 2 leaves wide, so a fold can lift at most 1",
   ]
 }
+
+test "a spine on an open edge is flagged itself" {
+  expect problems("sheet 2x1; fold left over right; spine right") == [
+    "3: the bundle has no fold at its right edge, so 2 leaves would be loose",
+    "Pages 1-4 would fall out.",
+    "With these folds, `spine left` would hold every leaf.",
+  ]
+  expect problems("sheet 1x1; spine top") == [
+    "2: the bundle has no fold at its top edge, so 1 leaf would be loose",
+    "Pages 1-2 would fall out.",
+    "A spine holds leaves in pairs, so no folding can bind a sheet with an odd number of them.",
+  ]
+}
+
+test "the fold that closes a gate fold is flagged once, for both gates" {
+  gates = "sheet 4x1; fold left 1 over right; fold right 1 over left"
+  expect problems("{gates}; fold left over right; spine left") == [
+    "4: this fold prevents binding: 2 leaves would be loose",
+    "It puts the sheet's left and right edges in line with a crease that ends up at the spine (line 5).",
+    "Pages 3-6 would fall out.",
+    "With these folds, `spine right` would hold every leaf.",
+  ]
+}
+
+test "two folds can each strand a leaf" {
+  roll = "sheet 6x1; fold right 1 over left; fold right 1 over left"
+  expect problems("{roll}; fold left over right; fold right over left; spine left") == [
+    "3: this fold prevents binding: 1 leaf would be loose",
+    "It puts the sheet's right edge in line with a crease that ends up at the spine (line 6).",
+    "Pages 3-4 would fall out.",
+    "With these folds, `spine right` would hold every leaf.",
+    "4: this fold prevents binding: 1 leaf would be loose",
+    "It puts the sheet's left edge in line with a crease that ends up at the spine (line 6).",
+    "Pages 7-8 would fall out.",
+    "With these folds, `spine right` would hold every leaf.",
+  ]
+}
+
+test "loose pages have their numbers in the whole book" {
+  folio = "sheet 2x1; fold left over right; spine left"
+  letter = "sheet 3x2; fold right 1 over left; fold left over right; fold top over bottom"
+  expect problems("{folio}; {letter}; spine left") == [
+    "6: this fold prevents binding: 2 leaves would be loose",
+    "It puts the sheet's right edge in line with a crease that ends up at the spine (line 8).",
+    "Pages 7-8, 13-14 would fall out.",
+    "With these folds, `spine top` would hold every leaf.",
+  ]
+}

@@ -1,0 +1,100 @@
+// Explains why a bundle can't be bound: the step responsible, and the pages that would fall out.
+import ./binding { cut_edge_at_spine, fold_that_strands }
+import ./bundle { Bundle }
+import ./folding { PlannedFold }
+import ./geometry { Edge, one_leaf }
+import ./layout { leaf_index }
+import ./problem { Problem }
+import ./script { SheetPlan }
+
+// Lists the pages of the leaves at these places in the book, as in "1-4, 15-16".
+fn page_ranges(first_page: Int, leaf_indexes: [Int]) -> Text {
+  var ranges = List<(Int, Int)>()
+  for index in leaf_indexes.sorted() {
+    page = first_page + 2 * index
+    if edit ranges.last() is some(range) and range.1 + 1 == page {
+      range.1 = page + 1
+    } else {
+      ranges.push((page, page + 1))
+    }
+  }
+
+  ranges.map(((first, last)) => "{first}-{last}").join(", ")
+}
+
+fn advice(bundle: Bundle) -> Text {
+  working = Edge.all.filter(
+    spine => bundle.leaves.all(leaf => cut_edge_at_spine(bundle, spine, leaf) is none)
+  )
+  if not working.is_empty() {
+    spines = working.map(spine => "`spine {spine.name}`").join(" or ")
+    return "With these folds, {spines} would hold every leaf."
+  }
+
+  if bundle.leaves.size % 2 == 1 {
+    "A spine holds leaves in pairs, so no folding can bind a sheet with an odd number of them."
+  } else {
+    "With these folds, no choice of spine would hold every leaf."
+  }
+}
+
+// The loose leaves that one step is responsible for.
+data Stranded { cut_edges: List<Edge> = [], leaf_indexes: List<Int> = [] }
+
+// Groups the loose leaves by the index of the fold that's responsible. That's none for them all if
+// the spine has no crease.
+fn find_stranded(plan: SheetPlan, folds: [PlannedFold], bundle: Bundle) -> List<(Size?, Stranded)> {
+  require bundle.extent == one_leaf
+
+  spine = plan.binding.spine
+  var groups = List<(Size?, Stranded)>()
+  for edge in Edge.all {
+    var leaf_indexes = List<Int>()
+    for depth, leaf in bundle.leaves {
+      if cut_edge_at_spine(bundle, spine, leaf) == edge {
+        leaf_indexes.push(leaf_index(plan.binding, bundle.leaves.size, depth))
+      }
+    }
+
+    if leaf_indexes.is_empty() { continue }
+    culprit = fold_that_strands(plan.sheet, folds.map(planned => planned.fold), edge)
+    if edit groups.first_where(group => group.0 == culprit) is some(group) {
+      group.1.cut_edges.push(edge)
+      group.1.leaf_indexes.append(leaf_indexes)
+    } else {
+      groups.push((culprit, Stranded { cut_edges: [edge], leaf_indexes }))
+    }
+  }
+
+  groups.sorted_by(group => group.0 else 0)
+}
+
+// Returns a Problem for each step that's responsible for a loose leaf. `bundle` is the plan's sheet
+// after its `folds`.
+pub fn explain_loose_leaves(
+  plan: SheetPlan,
+  folds: [PlannedFold],
+  bundle: Bundle,
+) -> List<Problem> {
+  require bundle.extent == one_leaf
+
+  find_stranded(plan, folds, bundle).map(((culprit, stranded)) => {
+    leaves = stranded.leaf_indexes.size.with_noun("leaf", "leaves")
+    loss = "Pages {page_ranges(plan.first_page, stranded.leaf_indexes)} would fall out."
+    spine = plan.binding.spine.name
+    index = culprit else return Problem {
+      line: plan.spine_line,
+      message: "the bundle has no fold at its {spine} edge, so {leaves} would be loose",
+      notes: [loss, advice(bundle)],
+    }
+
+    edges = stranded.cut_edges.map(edge => edge.name).join(" and ")
+    noun = if stranded.cut_edges.size == 1 { "edge" } else { "edges" }
+    cause = "It puts the sheet's {edges} {noun} in line with a crease that ends up at the spine (line {plan.spine_line})."
+    Problem {
+      line: folds[index].line,
+      message: "this fold prevents binding: {leaves} would be loose",
+      notes: [cause, loss, advice(bundle)],
+    }
+  })
+}
