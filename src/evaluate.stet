@@ -5,18 +5,18 @@ import ./folding { plan_folds }
 import ./layout { Layout, impose }
 import ./loose { explain_loose_leaves }
 import ./problem { Problem }
-import ./script { Script, SheetPlan, parse }
+import ./script { Script, Sequence, SheetPlan, parse }
 
 // One bad sheet spoils the book, so a refusal comes with no layout at all.
 pub data Refusal { problems: List<Problem> }
 
-fn lay_out(plan: SheetPlan) -> Layout {
-  folds = plan_folds(plan) catch problem { fail Refusal { problems: [problem] } }
+fn lay_out(sequences: [Sequence], plan: SheetPlan) -> Layout {
+  folds = plan_folds(sequences, plan) catch problem { fail Refusal { problems: [problem] } }
   var folded = Bundle.flat(plan.sheet)
-  for planned in folds { folded = folded.folded(planned.fold) }
+  for fold in folds { folded = folded.folded(fold) }
 
   signature = bind(folded, plan.binding)
-    else fail Refusal { problems: explain_loose_leaves(plan, folds, folded) }
+    else fail Refusal { problems: explain_loose_leaves(sequences, plan, folds, folded) }
   impose(signature, plan.first_page)
 }
 
@@ -32,7 +32,7 @@ fn lay_out_all(parsed: Script) -> List<Layout> {
 
   var layouts = List<Layout>(), problems = List<Problem>()
   for plan in parsed.sheets {
-    layouts.push(lay_out(plan) catch refusal {
+    layouts.push(lay_out(parsed.sequences, plan) catch refusal {
       problems.extend(refusal.problems)
       continue
     })

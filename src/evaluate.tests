@@ -88,3 +88,13 @@ test "loose pages have their numbers in the whole book" {
     "With these folds, `spine top` would hold every leaf.",
   ]
 }
+
+test "sequences that stand for 2^100 folds stop at the first one that can't be made" {
+  var script = "define s0; fold left over right; end"
+  for level in 1..=100 {
+    script += "; define s{level}; do s{level - 1}; do s{level - 1}; end"
+  }
+
+  expect problems("{script}; sheet 8x1; do s100; spine left")
+    == ["2: the bundle is only 1 leaf wide, so this fold would cross its pages"]
+}

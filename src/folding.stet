@@ -2,10 +2,8 @@
 // script is found before any memory is spent on its leaves.
 import ./geometry { Axis, Extent, Fold, one_leaf }
 import ./problem { Problem }
-import ./script { FoldStep, SheetPlan }
-
-// A fold, with the line that asked for it.
-pub data PlannedFold { fold: Fold, line: Int }
+import ./script { FoldStep, Sequence, SheetPlan }
+import ./walk { Walk }
 
 fn describe_length(extent: Extent, axis: Axis) -> Text {
   "{extent.along(axis).with_noun("leaf", "leaves")} {if axis == :across { "wide" } else { "tall" }}"
@@ -50,12 +48,15 @@ fn exact_fold(extent: Extent, step: FoldStep, line: Int) -> Fold {
 }
 
 // Returns folds that bring the sheet down to the size of one leaf, or fails with a Problem.
-pub fn plan_folds(plan: SheetPlan) -> List<PlannedFold> {
-  var extent = plan.sheet, folds = List<PlannedFold>()
-  for step in plan.steps {
-    fold = exact_fold(extent, step.fold, step.line)
+pub fn plan_folds(sequences: [Sequence], plan: SheetPlan) -> List<Fold> {
+  var extent = plan.sheet, folds = List<Fold>(), steps = Walk(sequences, plan.steps)
+  while steps.next_fold() is some((line, step)) {
+    fold = exact_fold(extent, step, line) catch problem {
+      fail Problem { ..problem, uses: steps.uses() }
+    }
+
     extent = extent.after(fold)
-    folds.push(PlannedFold { fold, line: step.line })
+    folds.push(fold)
   }
 
   if extent != one_leaf {

@@ -1,11 +1,11 @@
 // Explains why a bundle can't be bound: the step responsible, and the pages that would fall out.
 import ./binding { cut_edge_at_spine, fold_that_strands }
 import ./bundle { Bundle }
-import ./folding { PlannedFold }
-import ./geometry { Edge, one_leaf }
+import ./geometry { Edge, Fold, one_leaf }
 import ./layout { leaf_index }
 import ./problem { Problem }
-import ./script { SheetPlan }
+import ./script { Sequence, SheetPlan }
+import ./walk { locate_fold }
 
 // Lists the pages of the leaves at these places in the book, as in "1-4, 15-16".
 fn page_ranges(first_page: Int, leaf_indexes: [Int]) -> Text {
@@ -43,7 +43,7 @@ data Stranded { cut_edges: List<Edge> = [], leaf_indexes: List<Int> = [] }
 
 // Groups the loose leaves by the index of the fold that's responsible. That's none for them all if
 // the spine has no crease.
-fn find_stranded(plan: SheetPlan, folds: [PlannedFold], bundle: Bundle) -> List<(Size?, Stranded)> {
+fn find_stranded(plan: SheetPlan, folds: [Fold], bundle: Bundle) -> List<(Size?, Stranded)> {
   require bundle.extent == one_leaf
 
   spine = plan.binding.spine
@@ -57,7 +57,7 @@ fn find_stranded(plan: SheetPlan, folds: [PlannedFold], bundle: Bundle) -> List<
     }
 
     if leaf_indexes.is_empty() { continue }
-    culprit = fold_that_strands(plan.sheet, folds.map(planned => planned.fold), edge)
+    culprit = fold_that_strands(plan.sheet, folds, edge)
     if edit groups.first_where(group => group.0 == culprit) is some(group) {
       group.1.cut_edges.push(edge)
       group.1.leaf_indexes.append(leaf_indexes)
@@ -72,8 +72,9 @@ fn find_stranded(plan: SheetPlan, folds: [PlannedFold], bundle: Bundle) -> List<
 // Returns a Problem for each step that's responsible for a loose leaf. `bundle` is the plan's sheet
 // after its `folds`.
 pub fn explain_loose_leaves(
+  sequences: [Sequence],
   plan: SheetPlan,
-  folds: [PlannedFold],
+  folds: [Fold],
   bundle: Bundle,
 ) -> List<Problem> {
   require bundle.extent == one_leaf
@@ -91,8 +92,10 @@ pub fn explain_loose_leaves(
     edges = stranded.cut_edges.map(edge => edge.name).join(" and ")
     noun = if stranded.cut_edges.size == 1 { "edge" } else { "edges" }
     cause = "It puts the sheet's {edges} {noun} in line with a crease that ends up at the spine (line {plan.spine_line})."
+    (line, uses) = locate_fold(sequences, plan.steps, index)
     Problem {
-      line: folds[index].line,
+      line,
+      uses,
       message: "this fold prevents binding: {leaves} would be loose",
       notes: [cause, loss, advice(bundle)],
     }

@@ -73,3 +73,49 @@ test "a reader that goes away ends the tool with 141" with scenarios {
     expect process.wait_for_exit(1m) == 141
   })
 }
+
+const nested = """
+  define half
+    fold left over right
+  end
+  define letter
+    fold right 1 over left
+    do half
+  end
+
+  """
+
+test "a fold inside nested sequences is flagged, with the uses that led to it" with scenarios {
+  with_tool(() => {
+    script = "{nested}sheet 3 x 2\nfold top over bottom\ndo letter\nspine left\n"
+    stderr = """
+      <stdin>:2: error: this fold prevents binding: 2 leaves would be loose
+          2 | fold left over right
+      <stdin>:6: note: that's in `half`, which is used here
+          6 | do half
+      <stdin>:10: note: that's in `letter`, which is used here
+         10 | do letter
+        It puts the sheet's right edge in line with a crease that ends up at the spine (line 11).
+        Pages 5-8 would fall out.
+        With these folds, `spine top` would hold every leaf.
+      impose: the layout is withheld
+
+      """
+    expect run_command("", input: script) == CommandResult { exit_code: 1, stderr }
+  })
+}
+
+test "a fold that can't be made names the use that failed, and not an earlier one" with scenarios {
+  with_tool(() => {
+    stderr = """
+      <stdin>:2: error: the bundle is only 1 leaf wide, so this fold would cross its pages
+          2 | fold left over right
+      <stdin>:10: note: that's in `half`, which is used here
+         10 | do half
+      impose: the layout is withheld
+
+      """
+    expect run_command("", input: "{nested}sheet 3 x 1\ndo letter\ndo half\nspine left\n")
+      == CommandResult { exit_code: 1, stderr }
+  })
+}

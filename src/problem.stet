@@ -1,7 +1,11 @@
 // What's wrong with a script, and how that's shown to its author.
 
-// `line` is counted from 1. Each of the `notes` is a sentence.
-pub data Problem { line: Int, message: Text, notes: List<Text> = [] }
+// A line that runs a named sequence.
+pub data Use { line: Int, name: Text }
+
+// Lines are counted from 1. If `line` is in a sequence, `uses` says how the sheet got there,
+// innermost first. Each of the `notes` is a sentence.
+pub data Problem { line: Int, uses: List<Use> = [], message: Text, notes: List<Text> = [] }
 
 fn add_place(edit out: List<Text>, file: Str, source: [Str], line: Int, message: Str) {
   out.push("{file}:{line}: {message}")
@@ -14,6 +18,10 @@ fn add_place(edit out: List<Text>, file: Str, source: [Str], line: Int, message:
 pub fn Problem.describe(self, file: Str, source: [Str]) -> Text {
   var out = List<Text>()
   add_place(edit out, file, source, @line, "error: {@message}")
+  for use in @uses {
+    add_place(edit out, file, source, use.line, "note: that's in `{use.name}`, which is used here")
+  }
+
   for note in @notes { out.push("  {note}") }
   out.join("\n")
 }

@@ -6,7 +6,14 @@ import ./problem { Problem }
 // A fold with no `flap` folds the bundle in half, however large it is by then.
 pub data FoldStep { edge: Edge, way: Way, flap: Length? }
 
-pub data Step { line: Int, fold: FoldStep }
+// `run` holds an index in the script's `sequences`.
+pub type Action = fold(FoldStep) | run(Size)
+
+pub data Step { line: Int, action: Action }
+
+// A sequence has at least one step, and only runs those that were defined before it. So however
+// they nest, running one soon reaches a fold, and a sheet only allows so many of those.
+pub data Sequence { name: Text, line: Int, steps: List<Step> = [] }
 
 pub data SheetPlan {
   sheet: Extent,
@@ -16,7 +23,7 @@ pub data SheetPlan {
   spine_line: Int,
 }
 
-pub data Script { sheets: List<SheetPlan> = [] }
+pub data Script { sequences: List<Sequence> = [], sheets: List<SheetPlan> = [] }
 
 // The most items that a list can have.
 const max_leaves = 1 << 48
@@ -91,10 +98,29 @@ fn read_binding(words: [Str]) -> Binding {
   }
 }
 
+const name_bytes = ascii_set_where(c => c is 'a'..='z' | 'A'..='Z' | '0'..='9' | '_' | '-')
+
+// define NAME, or do NAME
+fn read_name(keyword: Str, words: [Str]) -> Text {
+  [name] = words
+    else fail Mistake { message: "write one name after `{keyword}`, as in `{keyword} quarto`" }
+  if not name.bytes.all(byte => name_bytes.has(byte)) {
+    fail Mistake { message: "`{name}` isn't a name: use ASCII letters, digits, - and _" }
+  }
+
+  name
+}
+
 // A sheet whose spine hasn't been picked yet.
 data OpenSheet { line: Int, sheet: Extent, first_page: Int, steps: List<Step> = [] }
 
-type Parser { script: Script = Script {}, leaf_count: Int = 0, open_sheet: OpenSheet? = none }
+type Parser {
+  script: Script = Script {},
+  leaf_count: Int = 0,
+  sequence_indexes: Map<Text, Size> = Map(),
+  open_sheet: OpenSheet? = none,
+  open_sequence: Sequence? = none,
+}
 
 fn Parser.start_sheet(edit self, line: Int, sheet: Extent) {
   if @open_sheet is some(open) {
@@ -111,7 +137,35 @@ fn Parser.start_sheet(edit self, line: Int, sheet: Extent) {
   @leaf_count += sheet.columns * sheet.rows
 }
 
+fn Parser.start_sequence(edit self, line: Int, name: Str) {
+  if @sequence_indexes.get(name) is some(index) {
+    fail Mistake { message: "`{name}` was already defined on line {@script.sequences[index].line}" }
+  }
+
+  @open_sequence = Sequence { name, line }
+}
+
+fn Parser.finish_sequence(edit self, words: [Str]) {
+  if not words.is_empty() { fail Mistake { message: "write `end` on a line by itself" } }
+  sequence = @open_sequence.take() else fail Mistake { message: "this `end` has no `define`" }
+  if sequence.steps.is_empty() { fail Mistake { message: "`{sequence.name}` has no folds" } }
+
+  @sequence_indexes[sequence.name] = @script.sequences.size
+  @script.sequences.push(sequence)
+}
+
+fn Parser.find_sequence(self, name: Str) -> Size {
+  if @open_sequence is some(open) and open.name == name {
+    fail Mistake { message: "`{name}` can't use itself" }
+  }
+
+  @sequence_indexes.get(name)
+    else fail Mistake { message: "no sequence called `{name}` is defined above this line" }
+}
+
 fn Parser.add_step(edit self, step: Step) {
+  if edit @open_sequence is some(sequence) { return sequence.steps.push(step) }
+
   edit open = @open_sheet
     else fail Mistake { message: "there's no sheet to fold: folds go between `sheet` and `spine`" }
   open.steps.push(step)
@@ -132,11 +186,22 @@ fn Parser.finish_sheet(edit self, line: Int, binding: Binding) {
 }
 
 fn Parser.read_statement(edit self, line: Int, keyword: Str, words: [Str]) {
+  if @open_sequence is some(open) and keyword is "sheet" | "spine" | "define" {
+    fail Mistake {
+      message: "`{open.name}` from line {open.line} needs an `end` before `{keyword}`",
+    }
+  }
+
   match keyword {
     "sheet" => @start_sheet(line, read_sheet(words))
-    "fold" => @add_step(Step { line, fold: read_fold(words) })
+    "fold" => @add_step(Step { line, action: :fold(read_fold(words)) })
+    "define" => @start_sequence(line, read_name(keyword, words))
+    "end" => @finish_sequence(words)
+    "do" => @add_step(Step { line, action: :run(@find_sequence(read_name(keyword, words))) })
     "spine" => @finish_sheet(line, read_binding(words))
-    else => fail Mistake { message: "expected sheet, fold or spine, but found `{keyword}`" }
+    else => fail Mistake {
+      message: "expected sheet, fold, spine, define, end or do, but found `{keyword}`",
+    }
   }
 }
 
@@ -150,6 +215,10 @@ pub fn parse(source: [Str]) -> Script {
     parser.read_statement(line, keyword, words[1..]) catch mistake {
       fail Problem { line, message: mistake.message }
     }
+  }
+
+  if parser.open_sequence is some(open) {
+    fail Problem { line: open.line, message: "`{open.name}` has no `end`" }
   }
 
   if parser.open_sheet is some(open) {

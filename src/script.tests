@@ -6,7 +6,7 @@ fn mistake(script: Str) -> Text {
 
 test "a script is read, whatever its spacing and comments" {
   script = parse("# A note\n\n sheet 3x2\r\nfold\ttop 1  under bottom# why\nspine top".lines())
-  steps = [Step { line: 4, fold: FoldStep { edge: :top, way: :under, flap: 1 } }]
+  steps = [Step { line: 4, action: :fold(FoldStep { edge: :top, way: :under, flap: 1 }) }]
   binding = Binding { spine: :top, head: :left }
 
   expect script.sheets == [
@@ -47,7 +47,7 @@ test mistake {
   "fold left 0 over right" => "1: a number of leaves has to be at least 1"
   "spine"                  => "1: write a spine as in `spine left` or `spine top head right`"
   "spine left head right"  => "1: the head has to be one of the two edges that meet the spine"
-  "crease"                 => "1: expected sheet, fold or spine, but found `crease`"
+  "crease"                 => "1: expected sheet, fold, spine, define, end or do, but found `crease`"
 }
 
 test "statements have to come in order" {
@@ -61,4 +61,29 @@ test "statements have to come in order" {
     == "1: this sheet has no spine: end its folds with a line such as `spine left`"
   expect mistake("# nothing")
     == "1: the script has no sheet: start one with a line such as `sheet 4 x 2`"
+}
+
+test "a sequence needs a new name, a fold and an end" {
+  half = "define half; fold left over right"
+  expect mistake("define") == "1: write one name after `define`, as in `define quarto`"
+  expect mistake("do a b") == "1: write one name after `do`, as in `do quarto`"
+  expect mistake("define half:") == "1: `half:` isn't a name: use ASCII letters, digits, - and _"
+  expect mistake("{half}; end; define half") == "4: `half` was already defined on line 1"
+  expect mistake("define half; end") == "2: `half` has no folds"
+  expect mistake("{half}; end half") == "3: write `end` on a line by itself"
+  expect mistake("end") == "1: this `end` has no `define`"
+  expect mistake(half) == "1: `half` has no `end`"
+
+  keyword = each("sheet", "spine", "define")
+  expect mistake("{half}; {keyword}") == "3: `half` from line 1 needs an `end` before `{keyword}`"
+}
+
+test "a sequence is used after its definition, and on a sheet" {
+  half = "define half; fold left over right"
+  expect mistake("{half}; do half") == "3: `half` can't use itself"
+  expect mistake("sheet 2x1; do half; {half}; end")
+    == "2: no sequence called `half` is defined above this line"
+  expect mistake("{half}; end; do half")
+    == "4: there's no sheet to fold: folds go between `sheet` and `spine`"
+  expect mistake("sheet 2x1; {half}; end; do half; spine left") == "none"
 }
