@@ -69,6 +69,12 @@ pub fn draw(layouts: [Layout]) -> Text {
     add_side(edit out, layout, :front)
     out.add("\nBack (turn the sheet over from left to right)\n")
     add_side(edit out, layout, :back)
+    if layout.centers.size > 1 {
+      spreads = layout.centers.map(page => "{page}-{page + 1}").join(", ")
+      out.add("\nNote: the folds at this spine don't all nest, so one line of stitches won't do.\n")
+      out.add("Sew through each of these spreads: {spreads}\n")
+    }
+
     out.add("\n")
   }
 

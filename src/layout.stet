@@ -14,9 +14,12 @@ data PrintedLeaf { front: Page, back: Page }
 // A place for one page. Its column is counted from the left of the side that it's on.
 pub data Spot { side: Side, column: Int, row: Int }
 
+// `centers` has the left-hand page of each spread that's one piece of paper, in order. There's just
+// one if all the folds at the spine nest.
 pub type Layout {
   pub readonly sheet: Extent,
   pub readonly first_page: Int,
+  pub readonly centers: List<Int>,
   spine_axis: Axis,
   leaves: Map<Panel, PrintedLeaf>,
 }
@@ -63,6 +66,23 @@ fn print_leaf(leaf: Leaf, binding: Binding, first_page: Int) -> PrintedLeaf {
   }
 }
 
+fn find_centers(signature: Signature, first_page: Int) -> List<Int> {
+  stack = signature.bundle.leaves
+  var centers = List<Int>()
+  for depth in 1..stack.size {
+    above = stack[depth - 1]
+    if above.panel.neighbor(above.edge_toward(signature.binding.spine)) == stack[depth].panel {
+      index = min(
+        leaf_index(signature.binding, stack.size, depth - 1),
+        leaf_index(signature.binding, stack.size, depth),
+      )
+      centers.push(first_page + 2 * index + 1)
+    }
+  }
+
+  centers.sorted()
+}
+
 // Numbers the pages from `first_page`.
 pub fn impose(signature: Signature, first_page: Int) -> Layout {
   claim result.sheet == signature.bundle.sheet and result.first_page == first_page
@@ -107,6 +127,7 @@ pub fn impose(signature: Signature, first_page: Int) -> Layout {
   Layout {
     sheet: signature.bundle.sheet,
     first_page,
+    centers: find_centers(signature, first_page),
     spine_axis: signature.binding.spine.axis,
     leaves,
   }

@@ -45,3 +45,10 @@ test "with the spine on the right, the book starts at the bottom of the bundle" 
   expect describe(folio, :front) == "4^ 1^"
   expect describe(folio, :back) == "2^ 3^"
 }
+
+test "folds that nest have one center, and folds that lie side by side have one each" {
+  sheet = Extent { columns: 2, rows: 2 }
+  folds = [under(:top, 1), under(:left, 1)]
+  expect lay_out(sheet, folds, :left, each(Edge.top, :bottom)).centers == [4]
+  expect lay_out(sheet, folds, :top, each(Edge.left, :right)).centers == [2, 6]
+}

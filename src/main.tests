@@ -119,3 +119,20 @@ test "a fold that can't be made names the use that failed, and not an earlier on
       == CommandResult { exit_code: 1, stderr }
   })
 }
+
+test "a sheet that's bound on its first fold gets a layout, and a note on sewing" with scenarios {
+  with_tool(() => {
+    run = run_command(
+      "",
+      input: "sheet 2x2\nfold left under right\nfold top under bottom\nspine left",
+    )
+    expect run.exit_code == 0
+    expect run.stdout.contains("""
+      └─────╨─────┘
+
+      Note: the folds at this spine don't all nest, so one line of stitches won't do.
+      Sew through each of these spreads: 2-3, 6-7
+
+      """)
+  })
+}
