@@ -1,0 +1,234 @@
+// Runs scripts, prints what's drawn on the model in paper.tests, folds it and reads it.
+import random
+import ./drawing { draw }
+import ./evaluate { evaluate }
+import ./paper { Heading, Paper }
+
+data Move { edge: Heading, flap: Int, is_over: Bool }
+
+// A sheet and its folds so far, after which the bundle is `width` by `height`.
+data Job { columns: Int, rows: Int, width: Int, height: Int, moves: List<Move> = [] }
+
+fn Job.new(columns: Int, rows: Int) -> Job { Job { columns, rows, width: columns, height: rows } }
+
+// Every fold that could come next.
+fn Job.choices(self) -> List<Move> {
+  var moves = List<Move>()
+  for edge in Heading.all {
+    length = if edge.x != 0 { @width } else { @height }
+    for flap in 1..length {
+      for is_over in [true, false] { moves.push(Move { edge, flap, is_over }) }
+    }
+  }
+
+  moves
+}
+
+fn Job.add(edit self, move: Move) {
+  edit length = if move.edge.x != 0 { @width } else { @height }
+  length = max(move.flap, length - move.flap)
+  @moves.push(move)
+}
+
+// The fold with index i is on line i + 2.
+fn Job.script(self, spine: Heading, head: Heading) -> Text {
+  folds = @moves.map(move => {
+    "fold {move.edge.name} {move.flap} {if move.is_over { "over" } else { "under" }} {move.edge.opposite}\n"
+  })
+
+  "sheet {@columns} x {@rows}\n{folds.join("")}spine {spine.name} head {head.name}"
+}
+
+// The paper after each fold. A sheet that's never folded has just itself.
+fn Job.history(self, take paper: Paper) -> List<Paper> {
+  if @moves.is_empty() { return [paper] }
+
+  var history = List<Paper>()
+  for move in @moves {
+    paper.fold(move.edge, move.flap, move.is_over)
+    history.push(paper)
+  }
+
+  history
+}
+
+// The rows of pages that are drawn, for the front and then the back.
+fn drawn_rows(drawn: Str) -> List<List<(Int, Heading)>> {
+  drawn.lines().filter(line => line.starts_with("│")).map(line => {
+    line
+      .replace("│", "")
+      .replace("║", "")
+      .words()
+      .list()
+      .chunks(2)
+      .map(
+        cell => (
+          cell[0].to_int() else panic("not a page number"),
+          Heading.all.first_where(heading => heading.arrow == cell[1]) else panic("not an arrow"),
+        )
+      )
+  })
+}
+
+// Each double line has to join two leaves that stay together, and each such pair needs one.
+fn check_spine_lines(drawn: Str, conjugates: [Int?]) {
+  rows = drawn_rows(drawn)
+  var pairs = List<(Int, Int)>(), row = 0
+  for line in drawn.lines() {
+    if line.starts_with("╞") {
+      for column, (page, _) in rows[row] { pairs.push((page, rows[row - 1][column].0)) }
+    } else if line.starts_with("│") {
+      for column, bar in line.char_list().filter(c => c == '│' or c == '║') {
+        if bar == '║' { pairs.push((rows[row][column].0, rows[row][column - 1].0)) }
+      }
+
+      row += 1
+    }
+  }
+
+  expect pairs.size == conjugates.size
+  expect pairs.all(((a, b)) => conjugates[(a - 1) / 2] == (b - 1) / 2)
+}
+
+fn check_layout(job: Job, spine: Heading, head: Heading, drawn: Str) {
+  rows = drawn_rows(drawn)
+  expect rows.size == 2 * job.rows and rows.all(row => row.size == job.columns)
+
+  var sheet = Paper(job.columns, job.rows)
+  sheet.print_and_turn(rows[..job.rows])
+  sheet.print_and_turn(rows[job.rows..])
+  for move in job.moves { sheet.fold(move.edge, move.flap, move.is_over) }
+  expect sheet.read(spine, head)
+    == List.filled_by(2 * job.columns * job.rows, index => (index + 1, true))
+
+  conjugates = sheet.conjugates(spine, head)
+  expect not conjugates.has(none)
+  check_spine_lines(drawn, conjugates)
+
+  var spreads = List<Text>()
+  for place, conjugate in conjugates {
+    if conjugate == place + 1 { spreads.push("{2 * place + 2}-{2 * place + 3}") }
+  }
+
+  expect drawn.contains("spreads: {spreads.join(", ")}\n") == (spreads.size > 1)
+}
+
+// The pages in a note such as "Pages 1-4, 7-8 would fall out."
+fn pages_in(note: Str) -> List<Int> {
+  note.trim_prefix("Pages ").trim_suffix(" would fall out.").split(',').list().flat_map(range => {
+    ends = range.trim().split('-').map(end => end.to_int() else panic("not a page number"))
+    List.filled_by(ends[1] - ends[0] + 1, index => ends[0] + index)
+  })
+}
+
+// `flagged` has each page that's said to fall out, with the line that's blamed for it.
+fn check_refusal(job: Job, spine: Heading, head: Heading, flagged: [(Int, Int)]) {
+  history = job.history(Paper(job.columns, job.rows))
+  folded = history[history.size - 1]
+  var loose = List<(Int, Int)>()
+  for place, conjugate in folded.conjugates(spine, head) {
+    if conjugate is not none { continue }
+    line = 2 + (folded.stranding_fold(history, spine, head, place) else job.moves.size)
+    loose.extend([(2 * place + 1, line), (2 * place + 2, line)])
+  }
+
+  expect not loose.is_empty()
+  expect flagged.sorted() == loose
+}
+
+// Tries each spine with each head, and returns how many of them were given a layout.
+fn check_job(job: Job) -> Int {
+  var accepted = 0
+  for spine in Heading.all {
+    for head in Heading.all.filter(head => (head.x == 0) != (spine.x == 0)) {
+      script = job.script(spine, head)
+      layouts = evaluate(script.lines()) catch refusal {
+        flagged = refusal.problems.flat_map(problem => {
+          loss = problem.notes.first_where(note => note.starts_with("Pages"))
+            else panic("{problem.message}")
+          pages_in(loss).map(page => (page, problem.line))
+        })
+
+        check_refusal(job, spine, head, flagged)
+        continue
+      }
+
+      check_layout(job, spine, head, draw(layouts))
+      accepted += 1
+    }
+  }
+
+  accepted
+}
+
+fn check_every_folding(job: Job) -> Int {
+  choices = job.choices()
+  if choices.is_empty() { return check_job(job) }
+
+  choices.sum(move => {
+    var next = copy job
+    next.add(move)
+    check_every_folding(next)
+  })
+}
+
+test "every folding of a small sheet reads right, or has its loose leaves flagged" {
+  set_time_limit(120s)
+  (columns, rows) =
+    each((1, 1), (2, 1), (1, 2), (3, 1), (1, 3), (2, 2), (3, 2), (2, 3), (4, 1), (1, 4))
+  accepted = check_every_folding(Job(columns, rows))
+  expect (accepted > 0) == (columns * rows % 2 == 0)
+}
+
+type Leaves = Int where 1 <= it <= 8
+
+test "a random folding of a larger sheet does too" (columns: Leaves, rows: Leaves, seed: u64) {
+  set_time_limit(120s)
+  var job = Job(columns, rows), rng = random.new(seed)
+  while job.choices() is [_, ..] {
+    job.add(rng.choice(job.choices()) else panic("there's a choice"))
+  }
+
+  _ = check_job(job)
+}
+
+// A sequence has some folds in half, or uses the one before it, once or more.
+type Item = half(Heading, Bool) | previous
+type Items = List<Item> where 1 <= it.size <= 3
+
+test "nested sequences give the same drawing as their folds written out" (
+  inner: (Heading, Bool),
+  middle: Items,
+  outer: Items,
+) {
+  var definitions = "", folds = List<(Heading, Bool)>()
+  for level, items in [[Item.half(inner.0, inner.1)], middle, outer] {
+    definitions += "define s{level}\n"
+    previous = replace(edit folds, [])
+    for item in items {
+      match item {
+        :half(edge, is_over) => {
+          definitions += half_fold(edge, is_over)
+          folds.push((edge, is_over))
+        }
+        :previous => {
+          definitions += "do s{level - 1}\n"
+          folds.extend(previous)
+        }
+      }
+    }
+
+    definitions += "end\n"
+  }
+
+  across = folds.count(((edge, _)) => edge.x != 0)
+  sheet = "sheet {1 << across} x {1 << (folds.size - across)}\n"
+  spine = "spine {folds[folds.size - 1].0.name}"
+  named = "{definitions}{sheet}do s2\n{spine}"
+  written_out = sheet + folds.map(((edge, is_over)) => half_fold(edge, is_over)).join("") + spine
+  expect draw(evaluate(named.lines())) == draw(evaluate(written_out.lines()))
+}
+
+fn half_fold(edge: Heading, is_over: Bool) -> Text {
+  "fold {edge.name} {if is_over { "over" } else { "under" }} {edge.opposite}\n"
+}
