@@ -22,20 +22,18 @@ fn page_ranges(first_page: Int, leaf_indexes: [Int]) -> Text {
   ranges.map(((first, last)) => "{first}-{last}").join(", ")
 }
 
+// If a sheet has an even number of columns, its left and right edges end up on the same side of the
+// bundle, and the other side is all folds. The same goes for rows. So some spine always works,
+// unless the number of leaves is odd.
 fn advice(bundle: Bundle) -> Text {
-  working = Edge.all.filter(
-    spine => bundle.leaves.all(leaf => cut_edge_at_spine(bundle, spine, leaf) is none)
-  )
-  if not working.is_empty() {
-    spines = working.map(spine => "`spine {spine.name}`").join(" or ")
-    return "With these folds, {spines} would hold every leaf."
+  if bundle.leaves.size % 2 == 1 {
+    return "A spine holds leaves in pairs, so no folding can bind a sheet with an odd number of them."
   }
 
-  if bundle.leaves.size % 2 == 1 {
-    "A spine holds leaves in pairs, so no folding can bind a sheet with an odd number of them."
-  } else {
-    "With these folds, no choice of spine would hold every leaf."
-  }
+  spines = Edge.all
+    .filter(spine => bundle.leaves.all(leaf => cut_edge_at_spine(bundle, spine, leaf) is none))
+    .map(spine => "`spine {spine.name}`")
+  "With these folds, {spines.join(" or ")} would hold every leaf."
 }
 
 // The loose leaves that one step is responsible for.

@@ -136,8 +136,8 @@ fn check_refusal(job: Job, spine: Heading, head: Heading, flagged: [(Int, Int)])
   expect flagged.sorted() == loose
 }
 
-// Tries each spine with each head, and returns how many of them were given a layout.
-fn check_job(job: Job) -> Int {
+// Tries each spine with each head.
+fn check_job(job: Job) {
   var accepted = 0
   for spine in Heading.all {
     for head in Heading.all.filter(head => (head.x == 0) != (spine.x == 0)) {
@@ -158,26 +158,25 @@ fn check_job(job: Job) -> Int {
     }
   }
 
-  accepted
+  expect (accepted > 0) == (job.columns * job.rows % 2 == 0)
 }
 
-fn check_every_folding(job: Job) -> Int {
+fn check_every_folding(job: Job) {
   choices = job.choices()
   if choices.is_empty() { return check_job(job) }
 
-  choices.sum(move => {
+  for move in choices {
     var next = copy job
     next.add(move)
     check_every_folding(next)
-  })
+  }
 }
 
 test "every folding of a small sheet reads right, or has its loose leaves flagged" {
   set_time_limit(120s)
   (columns, rows) =
     each((1, 1), (2, 1), (1, 2), (3, 1), (1, 3), (2, 2), (3, 2), (2, 3), (4, 1), (1, 4))
-  accepted = check_every_folding(Job(columns, rows))
-  expect (accepted > 0) == (columns * rows % 2 == 0)
+  check_every_folding(Job(columns, rows))
 }
 
 type Leaves = Int where 1 <= it <= 8
@@ -189,7 +188,7 @@ test "a random folding of a larger sheet does too" (columns: Leaves, rows: Leave
     job.add(rng.choice(job.choices()) else panic("there's a choice"))
   }
 
-  _ = check_job(job)
+  check_job(job)
 }
 
 // A sequence has some folds in half, or uses the one before it, once or more.
