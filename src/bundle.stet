@@ -37,11 +37,20 @@ pub fn Leaf.edge_toward(self, edge: Edge) -> Edge {
 fn Leaf.is_lifted(self, extent: Extent, fold: Fold) -> Bool {
   require extent.allows(fold)
 
+  // The flap is the columns or rows that are nearest to the fold's edge.
+  claim result == match fold.edge {
+    :left => @across.at < fold.flap
+    :right => extent.columns - 1 - @across.at < fold.flap
+    :top => @down.at < fold.flap
+    :bottom => extent.rows - 1 - @down.at < fold.flap
+  }
+
   (@along(fold.edge.axis).at >= extent.crease(fold)) == fold.edge.is_far
 }
 
 fn Leaf.after(self, extent: Extent, fold: Fold) -> Leaf {
   require extent.allows(fold)
+  claim result.panel == @panel
 
   // A leaf is turned over if it's lifted, and otherwise lies the same way round as before.
   claim (result.is_front_up() != @is_front_up()) == @is_lifted(extent, fold)

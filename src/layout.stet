@@ -66,6 +66,61 @@ fn print_leaf(leaf: Leaf, binding: Binding, first_page: Int) -> PrintedLeaf {
   }
 }
 
+fn print_leaves(signature: Signature, first_page: Int) -> Map<Panel, PrintedLeaf> {
+  claim every depth, leaf in signature.bundle.leaves {
+    result.get(leaf.panel) is some(printed)
+      and reads_right(signature, first_page, depth, leaf, printed.front, printed.back)
+  }
+
+  claim every panel: Panel {
+    if is_within(signature.bundle.sheet, panel.column, panel.row) { result.has(panel) }
+  }
+
+  claim every _, printed in result {
+    0 <= printed.front.number - first_page < 2 * signature.bundle.leaves.size
+      and 0 <= printed.back.number - first_page < 2 * signature.bundle.leaves.size
+      and printed.front.number != printed.back.number
+  }
+
+  claim every a, first in result {
+    every b, second in result { a == b or share_no_page(first, second) }
+  }
+
+  stack = signature.bundle.leaves
+  var leaves = Map<Panel, PrintedLeaf>()
+  for depth, leaf in stack {
+    invariant every d in 0..depth {
+      leaves.get(stack[d].panel) is some(printed)
+        and reads_right(signature, first_page, d, stack[d], printed.front, printed.back)
+    }
+
+    // The pages that are taken so far all lie to one side of this leaf's.
+    invariant every _, printed in leaves {
+      if opens_from_top(signature.binding) {
+        max(printed.front.number, printed.back.number) < first_page + 2 * depth
+      } else {
+        min(printed.front.number, printed.back.number) >= first_page + 2 * (stack.size - depth)
+      }
+    }
+
+    invariant every a, first in leaves {
+      every b, second in leaves { a == b or share_no_page(first, second) }
+    }
+
+    index = leaf_index(signature.binding, stack.size, depth)
+    leaves[leaf.panel] = print_leaf(leaf, signature.binding, first_page + 2 * index)
+  }
+
+  leaves
+}
+
+spec fn share_no_page(a: PrintedLeaf, b: PrintedLeaf) -> Bool {
+  a.front.number != b.front.number
+    and a.front.number != b.back.number
+    and a.back.number != b.front.number
+    and a.back.number != b.back.number
+}
+
 fn find_centers(signature: Signature, first_page: Int) -> List<Int> {
   stack = signature.bundle.leaves
   var centers = List<Int>()
@@ -112,18 +167,7 @@ pub fn impose(signature: Signature, first_page: Int) -> Layout {
     }
   }
 
-  stack = signature.bundle.leaves
-  var leaves = Map<Panel, PrintedLeaf>()
-  for depth, leaf in stack {
-    invariant every d in 0..depth {
-      leaves.get(stack[d].panel) is some(printed)
-        and reads_right(signature, first_page, d, stack[d], printed.front, printed.back)
-    }
-
-    index = leaf_index(signature.binding, stack.size, depth)
-    leaves[leaf.panel] = print_leaf(leaf, signature.binding, first_page + 2 * index)
-  }
-
+  leaves = print_leaves(signature, first_page)
   Layout {
     sheet: signature.bundle.sheet,
     first_page,
