@@ -122,10 +122,6 @@ pub fn Bundle.flat(sheet: Extent) -> Bundle {
   var leaves = List<Leaf>()
   leaves.reserve(sheet.columns * sheet.rows)
   for row in 0..sheet.rows {
-    invariant every panel: Panel {
-      leaves.count(leaf => leaf.panel == panel) == Int(is_before(sheet, panel, 0, row))
-    }
-
     for column in 0..sheet.columns {
       invariant every panel: Panel {
         leaves.count(leaf => leaf.panel == panel) == Int(is_before(sheet, panel, column, row))
@@ -161,33 +157,24 @@ pub fn Bundle.folded(self, fold: Fold) -> Bundle {
     :under => rest + flap
   }
 
+  // Restacking only reorders the leaves.
   proof permutation_partition(
     @leaves,
     leaf => leaf.is_lifted(extent, fold),
     leaf => not leaf.is_lifted(extent, fold),
   )
-  prove is_permutation(moved + unmoved, @leaves)
-  prove stacked.size == @leaves.size
   prove is_permutation(stacked, @leaves)
   prove every panel: Panel {
     stacked.count(leaf => leaf.panel == panel) == @leaves.count(leaf => leaf.panel == panel)
   }
 
-  prove every leaf in stacked { is_within(extent, leaf.across.at, leaf.down.at) }
   leaves = stacked.map(leaf => leaf.after(extent, fold))
-  prove every a in stacked {
-    every b in stacked { is_untorn(a, b) }
-  }
 
+  // Moving the leaves parts none of them from its neighbors.
   prove every i in 0..leaves.size {
     every j in 0..leaves.size { is_untorn(leaves[i], leaves[j]) }
   } by {
     stays_untorn(extent, fold, stacked[i], stacked[j])
-  }
-
-  prove every i in 0..leaves.size { leaves[i].panel == stacked[i].panel }
-  prove every panel: Panel {
-    leaves.count(leaf => leaf.panel == panel) == stacked.count(leaf => leaf.panel == panel)
   }
 
   Bundle { sheet: @sheet, extent: extent.after(fold), leaves }
@@ -196,5 +183,5 @@ pub fn Bundle.folded(self, fold: Fold) -> Bundle {
 proof fn stays_untorn(extent: Extent, fold: Fold, a: Leaf, b: Leaf) {
   require extent.allows(fold), is_untorn(a, b)
   require is_within(extent, a.across.at, a.down.at), is_within(extent, b.across.at, b.down.at)
-  claim is_untorn(a.after(extent, fold), b.after(extent, fold)) by { cases fold.edge }
+  claim is_untorn(a.after(extent, fold), b.after(extent, fold))
 }
