@@ -48,12 +48,13 @@ fn read_length(word: Str) -> Length {
 // sheet COLUMNS x ROWS
 fn read_sheet(words: [Str]) -> Extent {
   size = words.join(" ")
-  (before, after) = size.cut('x')
-  if before.is_blank() or (after else "").is_blank() {
+  (columns, rest) = size.cut('x')
+  rows = rest else ""
+  if columns.is_blank() or rows.is_blank() {
     fail Mistake { message: "write a sheet as `sheet COLUMNS x ROWS`, as in `sheet 4 x 2`" }
   }
 
-  Extent { columns: read_length(before.trim()), rows: read_length((after else "").trim()) }
+  Extent { columns: read_length(columns.trim()), rows: read_length(rows.trim()) }
 }
 
 // fold EDGE [COUNT] over|under OPPOSITE

@@ -27,3 +27,34 @@ expect_text err 'no such file or folder'
 
 expect_exit 0 "$PROGRAM" --help
 expect_text out usage
+
+expect_exit 2 "$PROGRAM" --no-such-option
+
+# A refused script prints nothing that could be sent to the press.
+printf 'sheet 2 x 1\nfold left under right\nspine right\n' > loose.fold
+expect_exit 1 "$PROGRAM" loose.fold
+expect_text err 'loose.fold:3: error: the bundle has no fold at its right edge'
+[ ! -s out ]
+
+if [ -e /dev/full ]; then
+  expect_exit 3 sh -c '"$0" folio.fold > /dev/full' "$PROGRAM"
+fi
+
+# A sheet of 512 x 512 leaves has each of its pages once.
+{
+  echo 'sheet 512 x 512'
+  for _ in 1 2 3 4 5 6 7 8 9; do printf 'fold top over bottom\nfold left under right\n'; done
+  echo 'spine left'
+} > large.fold
+expect_exit 0 "$PROGRAM" large.fold
+grep '^│' out | LC_ALL=C tr -cs '0-9' '\n' | grep . | sort -n > pages
+seq 524288 | cmp - pages
+
+# Sequences can nest far deeper than a stack would allow.
+awk 'BEGIN {
+  print "define s0\nfold left over right\nend"
+  for (i = 1; i <= 200000; i++) print "define s" i "\ndo s" (i - 1) "\nend"
+  print "sheet 2 x 1\ndo s200000\nspine left"
+}' > deep.fold
+expect_exit 0 "$PROGRAM" deep.fold
+expect_text out 'pages 1-4'
