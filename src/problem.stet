@@ -23,11 +23,17 @@ pub fn Problem.describe(self, file: Str, source: [Str]) -> Text {
   }
 
   for note in @notes { out.push("  {note}") }
-  out.join("\n")
+
+  // Standard error lets color codes through, and a script's could hide the rest of the message.
+  out.join("\n").replace("\u{1b}", `\x1b`)
 }
 
 test "a problem quotes its line" {
   problem = Problem { line: 2, message: "no such edge", notes: ["Try left."] }
   expect problem.describe("a.fold", ["sheet 2 x 1", "  spine up"])
     == "a.fold:2: error: no such edge\n    2 | spine up\n  Try left."
+}
+
+test "a script's escape codes are shown, and not obeyed" {
+  expect Problem { line: 1, message: "odd" }.describe("a", ["\u{1b}[8m"]).ends_with(`| \x1b[8m`)
 }
