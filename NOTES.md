@@ -20,3 +20,17 @@
    refused as loose.
 5. When a leaf would fall out, I'm shown the step responsible, even inside a named sequence.
 6. Using a named sequence does just what writing its folds out would do.
+
+## Other rules that a user would notice
+- Every fold goes through all the layers and runs between pages. There are no fold-outs, and no
+  sheet is tucked inside another.
+- A problem with any sheet withholds the layouts of all of them, and standard output stays empty.
+- A line that can't be read stops the script there. Otherwise every sheet is checked, and reports
+  its first impossible fold, or else each step that's responsible for a loose leaf.
+- When another spine would hold every leaf, the error names it. The fold is still what's flagged, as
+  long as the chosen spine has one.
+- Keywords are in lower case, and names are case-sensitive. `sheet 4x2` needs no spaces.
+- A sequence may be defined anywhere outside another, and lasts to the end of the script. It can't
+  be empty, be defined twice or use itself.
+- A script with more than 2^48 leaves is refused, since no list can hold them. A smaller one that's
+  correctly folded but doesn't fit in memory stops the program, with exit code 102 or by the system.

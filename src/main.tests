@@ -136,3 +136,14 @@ test "a sheet that's bound on its first fold gets a layout, and a note on sewing
       """)
   })
 }
+
+const examples = embed "../examples/"
+
+test "the examples give a layout, apart from the gate fold" with scenarios {
+  with_tool(() => {
+    for (name, script) in examples {
+      write_file("example.fold", script)
+      expect run_command("example.fold").exit_code == if name == "gate.fold" { 1 } else { 0 }
+    }
+  })
+}
