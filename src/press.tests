@@ -3,11 +3,12 @@ import random
 import ./drawing { draw }
 import ./evaluate { evaluate }
 import ./paper { Heading, Paper }
+import ./problem { Problem }
 
-data Move { edge: Heading, flap: Int, is_over: Bool }
+pub data Move { edge: Heading, flap: Int, is_over: Bool }
 
 // A sheet and its folds so far, after which the bundle is `width` by `height`.
-data Job { columns: Int, rows: Int, width: Int, height: Int, moves: List<Move> = [] }
+pub data Job { columns: Int, rows: Int, width: Int, height: Int, moves: List<Move> = [] }
 
 fn Job.new(columns: Int, rows: Int) -> Job { Job { columns, rows, width: columns, height: rows } }
 
@@ -28,6 +29,15 @@ fn Job.add(edit self, move: Move) {
   edit length = if move.edge.x != 0 { @width } else { @height }
   length = max(move.flap, length - move.flap)
   @moves.push(move)
+}
+
+pub fn random_job(columns: Int, rows: Int, edit rng: random.Rng) -> Job {
+  var job = Job(columns, rows)
+  while job.choices() is [_, ..] {
+    job.add(rng.choice(job.choices()) else panic("there's a choice"))
+  }
+
+  job
 }
 
 // The fold with index i is on line i + 2.
@@ -52,6 +62,17 @@ fn Job.history(self, take paper: Paper) -> List<Paper> {
   history
 }
 
+// The spines that would hold every leaf.
+pub fn Job.good_spines(self) -> List<Heading> {
+  var paper = Paper(@columns, @rows)
+  for move in @moves { paper.fold(move.edge, move.flap, move.is_over) }
+  Heading.all.filter(spine => not paper.conjugates(spine, heads_for(spine)[0]).has(none))
+}
+
+pub fn heads_for(spine: Heading) -> List<Heading> {
+  Heading.all.filter(head => (head.x == 0) != (spine.x == 0))
+}
+
 // The rows of pages that are drawn, for the front and then the back.
 fn drawn_rows(drawn: Str) -> List<List<(Int, Heading)>> {
   drawn.lines().filter(line => line.starts_with("│")).map(line => {
@@ -71,7 +92,7 @@ fn drawn_rows(drawn: Str) -> List<List<(Int, Heading)>> {
 }
 
 // Each double line has to join two leaves that stay together, and each such pair needs one.
-fn check_spine_lines(drawn: Str, conjugates: [Int?]) {
+fn check_spine_lines(drawn: Str, conjugates: [Int?], first_page: Int) {
   rows = drawn_rows(drawn)
   var pairs = List<(Int, Int)>(), row = 0
   for line in drawn.lines() {
@@ -87,10 +108,11 @@ fn check_spine_lines(drawn: Str, conjugates: [Int?]) {
   }
 
   expect pairs.size == conjugates.size
-  expect pairs.all(((a, b)) => conjugates[(a - 1) / 2] == (b - 1) / 2)
+  expect pairs.all(((a, b)) => conjugates[(a - first_page) / 2] == (b - first_page) / 2)
 }
 
-fn check_layout(job: Job, spine: Heading, head: Heading, drawn: Str) {
+// `drawn` is what's drawn for one sheet.
+pub fn check_layout(job: Job, spine: Heading, head: Heading, drawn: Str, first_page: Int) {
   rows = drawn_rows(drawn)
   expect rows.size == 2 * job.rows and rows.all(row => row.size == job.columns)
 
@@ -99,18 +121,20 @@ fn check_layout(job: Job, spine: Heading, head: Heading, drawn: Str) {
   sheet.print_and_turn(rows[job.rows..])
   for move in job.moves { sheet.fold(move.edge, move.flap, move.is_over) }
   expect sheet.read(spine, head)
-    == List.filled_by(2 * job.columns * job.rows, index => (index + 1, true))
+    == List.filled_by(2 * job.columns * job.rows, index => (first_page + index, true))
 
   conjugates = sheet.conjugates(spine, head)
   expect not conjugates.has(none)
-  check_spine_lines(drawn, conjugates)
+  check_spine_lines(drawn, conjugates, first_page)
 
   var spreads = List<Text>()
   for place, conjugate in conjugates {
-    if conjugate == place + 1 { spreads.push("{2 * place + 2}-{2 * place + 3}") }
+    page = first_page + 2 * place + 1
+    if conjugate == place + 1 { spreads.push("{page}-{page + 1}") }
   }
 
   expect drawn.contains("spreads: {spreads.join(", ")}\n") == (spreads.size > 1)
+  expect drawn.contains("Sew through") == (spreads.size > 1)
 }
 
 // The pages in a note such as "Pages 1-4, 7-8 would fall out."
@@ -121,15 +145,39 @@ fn pages_in(note: Str) -> List<Int> {
   })
 }
 
-// `flagged` has each page that's said to fall out, with the line that's blamed for it.
-fn check_refusal(job: Job, spine: Heading, head: Heading, flagged: [(Int, Int)]) {
+// `steps` has the line of each fold and then of the spine, each followed by the uses that led to
+// it.
+pub fn check_refusal(
+  job: Job,
+  spine: Heading,
+  head: Heading,
+  problems: [Problem],
+  first_page: Int,
+  steps: [List<Int>],
+) {
   history = job.history(Paper(job.columns, job.rows))
   folded = history[history.size - 1]
-  var loose = List<(Int, Int)>()
+  var loose = List<(Int, List<Int>)>()
   for place, conjugate in folded.conjugates(spine, head) {
     if conjugate is not none { continue }
-    line = 2 + (folded.stranding_fold(history, spine, head, place) else job.moves.size)
-    loose.extend([(2 * place + 1, line), (2 * place + 2, line)])
+    step = steps[folded.stranding_fold(history, spine, head, place) else job.moves.size]
+    loose.extend([(first_page + 2 * place, step), (first_page + 2 * place + 1, step)])
+  }
+
+  spines = job.good_spines().map(good => "`spine {good.name}`").join(" or ")
+  var flagged = List<(Int, List<Int>)>()
+  for problem in problems {
+    loss =
+      problem.notes.first_where(note => note.starts_with("Pages")) else panic("{problem.message}")
+    pages = pages_in(loss)
+    for page in pages {
+      flagged.push((page, [problem.line] + problem.uses.map(use => use.line)))
+    }
+
+    expect problem.message.ends_with(
+      " {(pages.size / 2).with_noun("leaf", "leaves")} would be loose"
+    )
+    expect problem.notes.has("With these folds, {spines} would hold every leaf.") == (spines != "")
   }
 
   expect not loose.is_empty()
@@ -138,22 +186,17 @@ fn check_refusal(job: Job, spine: Heading, head: Heading, flagged: [(Int, Int)])
 
 // Tries each spine with each head.
 fn check_job(job: Job) {
+  steps = List.filled_by(job.moves.size + 1, index => List.filled(1, index + 2))
   var accepted = 0
   for spine in Heading.all {
-    for head in Heading.all.filter(head => (head.x == 0) != (spine.x == 0)) {
+    for head in heads_for(spine) {
       script = job.script(spine, head)
       layouts = evaluate(script.lines()) catch refusal {
-        flagged = refusal.problems.flat_map(problem => {
-          loss = problem.notes.first_where(note => note.starts_with("Pages"))
-            else panic("{problem.message}")
-          pages_in(loss).map(page => (page, problem.line))
-        })
-
-        check_refusal(job, spine, head, flagged)
+        check_refusal(job, spine, head, refusal.problems, first_page: 1, steps: steps)
         continue
       }
 
-      check_layout(job, spine, head, draw(layouts))
+      check_layout(job, spine, head, draw(layouts), first_page: 1)
       accepted += 1
     }
   }
@@ -183,12 +226,8 @@ type Leaves = Int where 1 <= it <= 8
 
 test "a random folding of a larger sheet does too" (columns: Leaves, rows: Leaves, seed: u64) {
   set_time_limit(120s)
-  var job = Job(columns, rows), rng = random.new(seed)
-  while job.choices() is [_, ..] {
-    job.add(rng.choice(job.choices()) else panic("there's a choice"))
-  }
-
-  check_job(job)
+  var rng = random.new(seed)
+  check_job(random_job(columns, rows, edit rng))
 }
 
 // A sequence has some folds in half, or uses the one before it, once or more.
