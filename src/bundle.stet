@@ -85,6 +85,21 @@ spec fn is_untorn(a: Leaf, b: Leaf) -> Bool {
     and (not is_below or (line_of(a, :bottom) == line_of(b, :top) and a.across == b.across))
 }
 
+// Whether a grid line of the flat sheet has moved by an odd distance, given as 1 or 0. It's the
+// same for the lines on both sides of a leaf.
+pub spec fn shift_parity(leaf: Leaf, axis: Axis) -> Int {
+  match axis {
+    :across => (line_of(leaf, :left) - leaf.panel.column).floor_mod(2)
+    :down => (line_of(leaf, :top) - leaf.panel.row).floor_mod(2)
+  }
+}
+
+// Two lines of the sheet that were an even distance apart still are, and likewise for an odd one.
+pub spec fn are_in_step(a: Leaf, b: Leaf) -> Bool {
+  shift_parity(a, :across) == shift_parity(b, :across)
+    and shift_parity(a, :down) == shift_parity(b, :down)
+}
+
 pub spec fn is_within(extent: Extent, column: Int, row: Int) -> Bool {
   0 <= column < extent.columns and 0 <= row < extent.rows
 }
@@ -105,6 +120,9 @@ pub type Bundle {
   claim every leaf in @leaves { is_within(@extent, leaf.across.at, leaf.down.at) }
   claim every a in @leaves {
     every b in @leaves { is_untorn(a, b) }
+  }
+  claim every a in @leaves {
+    every b in @leaves { are_in_step(a, b) }
   }
 
 spec fn is_before(sheet: Extent, panel: Panel, column: Int, row: Int) -> Bool {
@@ -177,6 +195,12 @@ pub fn Bundle.folded(self, fold: Fold) -> Bundle {
     stays_untorn(extent, fold, stacked[i], stacked[j])
   }
 
+  prove every i in 0..leaves.size {
+    every j in 0..leaves.size { are_in_step(leaves[i], leaves[j]) }
+  } by {
+    stays_in_step(extent, fold, stacked[i], stacked[j])
+  }
+
   Bundle { sheet: @sheet, extent: extent.after(fold), leaves }
 }
 
@@ -184,4 +208,10 @@ proof fn stays_untorn(extent: Extent, fold: Fold, a: Leaf, b: Leaf) {
   require extent.allows(fold), is_untorn(a, b)
   require is_within(extent, a.across.at, a.down.at), is_within(extent, b.across.at, b.down.at)
   claim is_untorn(a.after(extent, fold), b.after(extent, fold))
+}
+
+proof fn stays_in_step(extent: Extent, fold: Fold, a: Leaf, b: Leaf) {
+  require extent.allows(fold), are_in_step(a, b)
+  require is_within(extent, a.across.at, a.down.at), is_within(extent, b.across.at, b.down.at)
+  claim are_in_step(a.after(extent, fold), b.after(extent, fold))
 }

@@ -1,6 +1,6 @@
 // Which page prints on each panel of the flat sheet, and which way up.
-import ./binding { Binding, Signature }
-import ./bundle { Leaf, Panel, is_within }
+import ./binding { Binding, Signature, is_held }
+import ./bundle { Leaf, Panel, is_within, line_of, shift_parity }
 import ./geometry { Axis, Edge, Extent }
 
 // The back is always seen as it lies after the sheet is turned over from left to right.
@@ -39,8 +39,7 @@ pub fn Layout.page_at(self, spot: Spot) -> Page {
 
 pub fn Layout.last_page(self) -> Int { @first_page + (2 * @sheet.columns * @sheet.rows - 1) }
 
-// Whether a grid line of the flat sheet ends up at the spine. The lines along an axis go to the
-// spine and to the opposite edge in turn, and the sheet's own edges never lie at the spine.
+// Whether a grid line of the flat sheet ends up at the spine, which `impose` proves.
 pub fn Layout.is_spine(self, axis: Axis, line: Int) -> Bool {
   axis == @spine_axis and line % 2 == 1
 }
@@ -167,6 +166,15 @@ pub fn impose(signature: Signature, first_page: Int) -> Layout {
     }
   }
 
+  // A line of the sheet is marked as the spine exactly if the leaves beside it have it there.
+  claim every leaf in signature.bundle.leaves {
+    every edge: Edge {
+      result.is_spine(edge.axis, flat_line(leaf.panel, edge))
+        == lies_at(signature.binding.spine, leaf, edge)
+    }
+  }
+
+  proof odd_lines_are_at_the_spine(signature)
   leaves = print_leaves(signature, first_page)
   Layout {
     sheet: signature.bundle.sheet,
@@ -174,6 +182,42 @@ pub fn impose(signature: Signature, first_page: Int) -> Layout {
     centers: find_centers(signature, first_page),
     spine_axis: signature.binding.spine.axis,
     leaves,
+  }
+}
+
+// The grid line of the flat sheet that runs along this edge of a panel.
+spec fn flat_line(panel: Panel, edge: Edge) -> Int {
+  (if edge.axis == :across { panel.column } else { panel.row }) + if edge.is_far { 1 } else { 0 }
+}
+
+// Whether this edge of the flat leaf lies along `spine`, in a bundle that's one leaf in size.
+spec fn lies_at(spine: Edge, leaf: Leaf, edge: Edge) -> Bool {
+  edge.axis == spine.axis and line_of(leaf, edge) == if spine.is_far { 1 } else { 0 }
+}
+
+// The lines along an axis go to the spine and to the opposite edge in turn. The corner leaf is
+// held, so it has line 1 at the spine, and not the sheet's edge.
+proof fn odd_lines_are_at_the_spine(signature: Signature) {
+  claim every leaf in signature.bundle.leaves {
+    every edge: Edge {
+      lies_at(signature.binding.spine, leaf, edge)
+        == (edge.axis == signature.binding.spine.axis and flat_line(leaf.panel, edge) % 2 == 1)
+    }
+  }
+
+  stack = signature.bundle.leaves
+  spine = signature.binding.spine
+  prove stack.count(leaf => leaf.panel == Panel { column: 0, row: 0 }) == 1
+  prove every leaf in stack {
+    is_within(signature.bundle.sheet, leaf.panel.column, leaf.panel.row)
+  }
+
+  if stack.first_where(leaf => leaf.panel == Panel { column: 0, row: 0 }) is some(corner) {
+    prove is_held(signature.bundle, spine, corner)
+    prove shift_parity(corner, spine.axis) == if spine.is_far { 0 } else { 1 }
+    prove every leaf in stack {
+      shift_parity(leaf, spine.axis) == shift_parity(corner, spine.axis)
+    }
   }
 }
 
