@@ -23,7 +23,32 @@ pub data SheetPlan {
   spine_line: Int,
 }
 
-pub data Script { sequences: List<Sequence> = [], sheets: List<SheetPlan> = [] }
+pub type Script {
+  pub readonly sequences: List<Sequence> = [],
+  pub readonly sheets: List<SheetPlan> = [],
+}
+  claim are_in_order(@sequences)
+  claim every plan in @sheets { runs_only_first(@sequences.size, plan.steps) }
+  // The book starts at page 1, and each sheet carries on where the one before it left off.
+  claim every index, plan in @sheets { plan.first_page == page_after(@sheets[..index]) }
+
+// Whether these steps run only the first `count` sequences of the script.
+pub spec fn runs_only_first(count: Int, steps: [Step]) -> Bool {
+  every step in steps {
+    if step.action is :run(index) { index < count }
+  }
+}
+
+// Whether each sequence runs only those that were defined before it.
+pub spec fn are_in_order(sequences: [Sequence]) -> Bool {
+  every index, sequence in sequences { runs_only_first(index, sequence.steps) }
+}
+
+// The number of the page that follows the last of these sheets.
+pub spec fn page_after(sheets: [SheetPlan]) -> Int {
+  last = sheets.last() else return 1
+  last.first_page + 2 * last.sheet.columns * last.sheet.rows
+}
 
 // The most items that a list can have.
 const max_leaves = 1 << 48
@@ -122,6 +147,17 @@ type Parser {
   open_sheet: OpenSheet? = none,
   open_sequence: Sequence? = none,
 }
+  claim every name, index in @sequence_indexes {
+    index < @script.sequences.size and @script.sequences[index].name == name
+  }
+  claim if @open_sequence is some(open) { runs_only_first(@script.sequences.size, open.steps) }
+  claim if @open_sheet is some(open) {
+    runs_only_first(@script.sequences.size, open.steps)
+      and open.first_page == page_after(@script.sheets)
+      and 2 * @leaf_count + 1 == open.first_page + 2 * open.sheet.columns * open.sheet.rows
+  } else {
+    2 * @leaf_count + 1 == page_after(@script.sheets)
+  }
 
 fn Parser.start_sheet(edit self, line: Int, sheet: Extent) {
   if @open_sheet is some(open) {
@@ -156,6 +192,10 @@ fn Parser.finish_sequence(edit self, words: [Str]) {
 }
 
 fn Parser.find_sequence(self, name: Str) -> Size {
+  claim if succeeds {
+    result < @script.sequences.size and @script.sequences[result].name == name
+  }
+
   if @open_sequence is some(open) and open.name == name {
     fail Mistake { message: "`{name}` can't use itself" }
   }
@@ -165,6 +205,8 @@ fn Parser.find_sequence(self, name: Str) -> Size {
 }
 
 fn Parser.add_step(edit self, step: Step) {
+  proved require if step.action is :run(index) { index < @script.sequences.size }
+
   if edit @open_sequence is some(sequence) { return sequence.steps.push(step) }
 
   edit open = @open_sheet
@@ -208,6 +250,8 @@ fn Parser.read_statement(edit self, line: Int, keyword: Str, words: [Str]) {
 
 // Fails with the first Problem.
 pub fn parse(source: [Str]) -> Script {
+  claim if succeeds { not result.sheets.is_empty() }
+
   var parser = Parser {}
   for index, text in source {
     line = index + 1
