@@ -5,12 +5,14 @@ import ./folding { plan_folds }
 import ./layout { Layout, impose }
 import ./loose { explain_loose_leaves }
 import ./problem { Problem }
-import ./script { Script, Sequence, SheetPlan, parse }
+import ./script { Script, Sequence, SheetPlan, can_run, parse }
 
 // One bad sheet spoils the book, so a refusal comes with no layout at all.
 pub data Refusal { problems: List<Problem> }
 
 fn lay_out(sequences: [Sequence], plan: SheetPlan) -> Layout {
+  proved require can_run(sequences, plan.steps)
+
   folds = plan_folds(sequences, plan) catch problem { fail Refusal { problems: [problem] } }
   var folded = Bundle.flat(plan.sheet)
   for fold in folds { folded = folded.folded(fold) }

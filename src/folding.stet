@@ -2,7 +2,7 @@
 // script is found before any memory is spent on its leaves.
 import ./geometry { Axis, Extent, Fold, one_leaf }
 import ./problem { Problem }
-import ./script { FoldStep, Sequence, SheetPlan }
+import ./script { FoldStep, Sequence, SheetPlan, can_run }
 import ./walk { Walk }
 
 fn describe_length(extent: Extent, axis: Axis) -> Text {
@@ -49,6 +49,8 @@ fn exact_fold(extent: Extent, step: FoldStep, line: Int) -> Fold {
 
 // Returns folds that bring the sheet down to the size of one leaf, or fails with a Problem.
 pub fn plan_folds(sequences: [Sequence], plan: SheetPlan) -> List<Fold> {
+  proved require can_run(sequences, plan.steps)
+
   var extent = plan.sheet, folds = List<Fold>(), steps = Walk(sequences, plan.steps)
   while steps.next_fold() is some((line, step)) {
     fold = exact_fold(extent, step, line) catch problem {

@@ -4,7 +4,7 @@ import ./bundle { Bundle }
 import ./geometry { Edge, Fold, one_leaf }
 import ./layout { leaf_index }
 import ./problem { Problem }
-import ./script { Sequence, SheetPlan }
+import ./script { Sequence, SheetPlan, can_run }
 import ./walk { locate_fold }
 
 // Lists the pages of the leaves at these places in the book, as in "1-4, 15-16".
@@ -76,6 +76,7 @@ pub fn explain_loose_leaves(
   bundle: Bundle,
 ) -> List<Problem> {
   require bundle.extent == one_leaf
+  proved require can_run(sequences, plan.steps)
 
   find_stranded(plan, folds, bundle).map(((culprit, stranded)) => {
     leaves = stranded.leaf_indexes.size.with_noun("leaf", "leaves")

@@ -44,6 +44,11 @@ pub spec fn are_in_order(sequences: [Sequence]) -> Bool {
   every index, sequence in sequences { runs_only_first(index, sequence.steps) }
 }
 
+// Whether a script with these sequences could have these steps in a sheet.
+pub spec fn can_run(sequences: [Sequence], steps: [Step]) -> Bool {
+  are_in_order(sequences) and runs_only_first(sequences.size, steps)
+}
+
 // The number of the page that follows the last of these sheets.
 pub spec fn page_after(sheets: [SheetPlan]) -> Int {
   last = sheets.last() else return 1
