@@ -73,6 +73,18 @@ pub fn Extent.after(self, fold: Fold) -> Extent {
   }
 }
 
+// The size of a sheet after these folds, skipping any that can't be made.
+pub spec fn extent_after(sheet: Extent, folds: [Fold]) -> Extent {
+  fold = folds.last() else return sheet
+  before = extent_after(sheet, folds[..folds.size - 1])
+  if before.allows(fold) { before.after(fold) } else { before }
+}
+
+// Whether each of these folds can be made when its turn comes.
+pub spec fn can_fold(sheet: Extent, folds: [Fold]) -> Bool {
+  every index, fold in folds { extent_after(sheet, folds[..index]).allows(fold) }
+}
+
 // The grid line along which the fold is made.
 pub fn Extent.crease(self, fold: Fold) -> Int {
   require @allows(fold)
