@@ -1,5 +1,6 @@
 // A sheet as it's folded: where each of its leaves lies, which way round, and in what order.
-import ./geometry { Axis, Edge, Extent, Fold }
+import ./geometry { Axis, Edge, Extent, Fold, can_fold, extent_after }
+import ./stack { flat_row, flat_stack, folded_stack, is_in_flap, moved, stack_after }
 
 // A leaf's place on the front of the flat sheet, counted from 0.
 pub data Panel { column: Int, row: Int }
@@ -51,6 +52,7 @@ fn Leaf.is_lifted(self, extent: Extent, fold: Fold) -> Bool {
 fn Leaf.after(self, extent: Extent, fold: Fold) -> Leaf {
   require extent.allows(fold)
   claim result.panel == @panel
+  claim if is_within(extent, @across.at, @down.at) { result == moved(self, extent, fold) }
 
   // A leaf is turned over if it's lifted, and otherwise lies the same way round as before.
   claim (result.is_front_up() != @is_front_up()) == @is_lifted(extent, fold)
@@ -88,6 +90,8 @@ spec fn is_untorn(a: Leaf, b: Leaf) -> Bool {
 // Whether a grid line of the flat sheet has moved by an odd distance, given as 1 or 0. It's the
 // same for the lines on both sides of a leaf.
 pub spec fn shift_parity(leaf: Leaf, axis: Axis) -> Int {
+  opaque
+
   match axis {
     :across => (line_of(leaf, :left) - leaf.panel.column).floor_mod(2)
     :down => (line_of(leaf, :top) - leaf.panel.row).floor_mod(2)
@@ -133,6 +137,7 @@ spec fn is_before(sheet: Extent, panel: Panel, column: Int, row: Int) -> Bool {
 // The sheet as it lies before the first fold, with its front up.
 pub fn Bundle.flat(sheet: Extent) -> Bundle {
   claim result.sheet == sheet and result.extent == sheet
+  claim result.leaves == flat_stack(sheet.columns, sheet.rows)
   claim every leaf in result.leaves {
     leaf.across == Lie { at: leaf.panel.column } and leaf.down == Lie { at: leaf.panel.row }
   }
@@ -140,7 +145,10 @@ pub fn Bundle.flat(sheet: Extent) -> Bundle {
   var leaves = List<Leaf>()
   leaves.reserve(sheet.columns * sheet.rows)
   for row in 0..sheet.rows {
+    invariant leaves == flat_stack(sheet.columns, row)
+
     for column in 0..sheet.columns {
+      invariant leaves == flat_stack(sheet.columns, row) + flat_row(column, row)
       invariant every panel: Panel {
         leaves.count(leaf => leaf.panel == panel) == Int(is_before(sheet, panel, column, row))
       }
@@ -159,11 +167,12 @@ pub fn Bundle.flat(sheet: Extent) -> Bundle {
 pub fn Bundle.folded(self, fold: Fold) -> Bundle {
   require @extent.allows(fold)
   claim result.sheet == @sheet and result.extent == @extent.after(fold)
+  claim result.leaves == folded_stack(@leaves, @extent, fold)
 
   // The layers that move end up in reverse order, all above the others or all below them.
-  spec moved = @leaves.filter(leaf => leaf.is_lifted(@extent, fold)).reversed()
+  spec lifted = @leaves.filter(leaf => leaf.is_lifted(@extent, fold)).reversed()
   spec unmoved = @leaves.filter(leaf => not leaf.is_lifted(@extent, fold))
-  spec order = if fold.way == :over { moved + unmoved } else { unmoved + moved }
+  spec order = if fold.way == :over { lifted + unmoved } else { unmoved + lifted }
   claim result.leaves.size == order.size
   claim every depth, leaf in order { result.leaves[depth] == leaf.after(@extent, fold) }
 
@@ -204,14 +213,46 @@ pub fn Bundle.folded(self, fold: Fold) -> Bundle {
   Bundle { sheet: @sheet, extent: extent.after(fold), leaves }
 }
 
+// The sheet after all of its folds.
+pub fn Bundle.after_folds(sheet: Extent, folds: [Fold]) -> Bundle {
+  proved require can_fold(sheet, folds)
+  claim result.sheet == sheet and result.extent == extent_after(sheet, folds)
+  claim result.leaves == stack_after(sheet, folds)
+
+  var bundle = Bundle.flat(sheet)
+  for index, fold in folds {
+    invariant bundle.sheet == sheet and bundle.extent == extent_after(sheet, folds[..index])
+    invariant bundle.leaves == stack_after(sheet, folds[..index])
+
+    bundle = bundle.folded(fold)
+  }
+
+  bundle
+}
+
 proof fn stays_untorn(extent: Extent, fold: Fold, a: Leaf, b: Leaf) {
   require extent.allows(fold), is_untorn(a, b)
   require is_within(extent, a.across.at, a.down.at), is_within(extent, b.across.at, b.down.at)
   claim is_untorn(a.after(extent, fold), b.after(extent, fold))
 }
 
+// A fold moves every line of the sheet by an even distance, or every line by an odd one.
+proof fn shifts_with_the_rest(extent: Extent, fold: Fold, leaf: Leaf) {
+  require extent.allows(fold), is_within(extent, leaf.across.at, leaf.down.at)
+  claim every axis: Axis {
+    shift = if axis == fold.edge.axis { extent.line_after(fold, 0) } else { 0 }
+    shift_parity(moved(leaf, extent, fold), axis) == (shift_parity(leaf, axis) + shift) % 2
+  } by {
+    cases fold.edge
+    cases axis
+  }
+}
+
 proof fn stays_in_step(extent: Extent, fold: Fold, a: Leaf, b: Leaf) {
   require extent.allows(fold), are_in_step(a, b)
   require is_within(extent, a.across.at, a.down.at), is_within(extent, b.across.at, b.down.at)
   claim are_in_step(a.after(extent, fold), b.after(extent, fold))
+
+  shifts_with_the_rest(extent, fold, a)
+  shifts_with_the_rest(extent, fold, b)
 }

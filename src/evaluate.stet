@@ -14,9 +14,7 @@ fn lay_out(sequences: [Sequence], plan: SheetPlan) -> Layout {
   proved require can_run(sequences, plan.steps)
 
   folds = plan_folds(sequences, plan) catch problem { fail Refusal { problems: [problem] } }
-  var folded = Bundle.flat(plan.sheet)
-  for fold in folds { folded = folded.folded(fold) }
-
+  folded = Bundle.after_folds(plan.sheet, folds)
   signature = bind(folded, plan.binding)
     else fail Refusal { problems: explain_loose_leaves(sequences, plan, folds, folded) }
   impose(signature, plan.first_page)
