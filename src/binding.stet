@@ -27,14 +27,18 @@ spec fn are_joined_at(spine: Edge, a: Leaf, b: Leaf) -> Bool {
   )
 }
 
-pub spec fn is_held(bundle: Bundle, spine: Edge, leaf: Leaf) -> Bool {
-  any other in bundle.leaves { are_joined_at(spine, leaf, other) }
+pub spec fn is_held(stack: [Leaf], spine: Edge, leaf: Leaf) -> Bool {
+  any other in stack { are_joined_at(spine, leaf, other) }
+}
+
+pub spec fn holds_every_leaf(stack: [Leaf], spine: Edge) -> Bool {
+  every leaf in stack { is_held(stack, spine, leaf) }
 }
 
 // The edge of the sheet at which this leaf ends, if that's what it has at the spine.
 pub fn cut_edge_at_spine(bundle: Bundle, spine: Edge, leaf: Leaf) -> Edge? {
   require bundle.extent == one_leaf
-  claim if bundle.leaves.has(leaf) { (result is none) == is_held(bundle, spine, leaf) }
+  claim if bundle.leaves.has(leaf) { (result is none) == is_held(bundle.leaves, spine, leaf) }
 
   edge = leaf.edge_toward(spine)
   next = leaf.panel.neighbor(edge)
@@ -45,12 +49,12 @@ pub fn cut_edge_at_spine(bundle: Bundle, spine: Edge, leaf: Leaf) -> Edge? {
 // A bundle that's ready to be bound and trimmed. Only a Signature can be given a layout.
 pub type Signature { pub readonly bundle: Bundle, pub readonly binding: Binding }
   claim @bundle.extent == one_leaf
-  claim every leaf in @bundle.leaves { is_held(@bundle, @binding.spine, leaf) }
+  claim holds_every_leaf(@bundle.leaves, @binding.spine)
 
 // Returns none if a leaf would fall out.
 pub fn bind(bundle: Bundle, binding: Binding) -> Signature? {
   require bundle.extent == one_leaf
-  claim (result is not none) == every leaf in bundle.leaves { is_held(bundle, binding.spine, leaf) }
+  claim (result is not none) == holds_every_leaf(bundle.leaves, binding.spine)
   claim if result is some(signature) { signature.bundle == bundle and signature.binding == binding }
 
   for leaf in bundle.leaves {

@@ -68,7 +68,10 @@ fn print_leaf(leaf: Leaf, binding: Binding, first_page: Int) -> PrintedLeaf {
 fn print_leaves(signature: Signature, first_page: Int) -> Map<Panel, PrintedLeaf> {
   claim every depth, leaf in signature.bundle.leaves {
     result.get(leaf.panel) is some(printed)
-      and reads_right(signature, first_page, depth, leaf, printed.front, printed.back)
+      and reads_right(
+        signature.binding, signature.bundle.leaves.size, first_page, depth, leaf, printed.front,
+        printed.back,
+      )
   }
 
   claim every panel: Panel {
@@ -90,7 +93,15 @@ fn print_leaves(signature: Signature, first_page: Int) -> Map<Panel, PrintedLeaf
   for depth, leaf in stack {
     invariant every d in 0..depth {
       leaves.get(stack[d].panel) is some(printed)
-        and reads_right(signature, first_page, d, stack[d], printed.front, printed.back)
+        and reads_right(
+          signature.binding,
+          stack.size,
+          first_page,
+          d,
+          stack[d],
+          printed.front,
+          printed.back,
+        )
     }
 
     // The pages that are taken so far all lie to one side of this leaf's.
@@ -140,39 +151,9 @@ fn find_centers(signature: Signature, first_page: Int) -> List<Int> {
 // Numbers the pages from `first_page`.
 pub fn impose(signature: Signature, first_page: Int) -> Layout {
   claim result.sheet == signature.bundle.sheet and result.first_page == first_page
-
-  // Someone who turns the pages of the folded sheet finds each of them upright and in order.
-  claim every depth, leaf in signature.bundle.leaves {
-    Panel { column, row } = leaf.panel
-    front = result.page_at(Spot { side: :front, column, row })
-    back = result.page_at(Spot { side: :back, column: result.sheet.columns - 1 - column, row })
-    reads_right(signature, first_page, depth, leaf, front, back)
-  }
-
-  // The sheet has a page for each of its spots, and no two spots get the same one.
-  claim every spot: Spot {
-    if is_within(result.sheet, spot.column, spot.row) {
-      0 <= result.page_at(spot).number - first_page < 2 * result.sheet.columns * result.sheet.rows
-    }
-  }
-
-  claim every a: Spot {
-    every b: Spot {
-      if a != b
-          and is_within(result.sheet, a.column, a.row)
-          and is_within(result.sheet, b.column, b.row) {
-        result.page_at(a).number != result.page_at(b).number
-      }
-    }
-  }
-
-  // A line of the sheet is marked as the spine exactly if the leaves beside it have it there.
-  claim every leaf in signature.bundle.leaves {
-    every edge: Edge {
-      result.is_spine(edge.axis, flat_line(leaf.panel, edge))
-        == lies_at(signature.binding.spine, leaf, edge)
-    }
-  }
+  claim reads_in_order(result, signature.bundle.leaves, signature.binding)
+  claim has_no_stray_page(result)
+  claim marks_the_spine(result, signature.bundle.leaves, signature.binding.spine)
 
   proof odd_lines_are_at_the_spine(signature)
   leaves = print_leaves(signature, first_page)
@@ -182,6 +163,48 @@ pub fn impose(signature: Signature, first_page: Int) -> Layout {
     centers: find_centers(signature, first_page),
     spine_axis: signature.binding.spine.axis,
     leaves,
+  }
+}
+
+// Someone who turns the pages of the folded sheet finds each of them upright and in order.
+pub spec fn reads_in_order(layout: Layout, stack: [Leaf], binding: Binding) -> Bool {
+  every depth, leaf in stack {
+    Panel { column, row } = leaf.panel
+    is_within(layout.sheet, column, row)
+      and reads_right(
+        binding,
+        stack.size,
+        layout.first_page,
+        depth,
+        leaf,
+        layout.page_at(Spot { side: :front, column, row }),
+        layout.page_at(Spot { side: :back, column: layout.sheet.columns - 1 - column, row }),
+      )
+  }
+}
+
+// The number of the page at a spot, or none if that's off the sheet.
+pub spec fn number_at(layout: Layout, spot: Spot) -> Int? {
+  if is_within(layout.sheet, spot.column, spot.row) { layout.page_at(spot).number } else { none }
+}
+
+// Each spot has one of the sheet's own pages, and no two spots have the same one.
+pub spec fn has_no_stray_page(layout: Layout) -> Bool {
+  every spot: Spot {
+    if number_at(layout, spot) is some(number) {
+      0 <= number - layout.first_page < 2 * layout.sheet.columns * layout.sheet.rows
+        and every other: Spot { other == spot or number_at(layout, other) != number }
+    }
+  }
+}
+
+// A line of the sheet is marked as the spine exactly if the leaves beside it have it there.
+pub spec fn marks_the_spine(layout: Layout, stack: [Leaf], spine: Edge) -> Bool {
+  every leaf in stack {
+    every edge: Edge {
+      is_within(layout.sheet, leaf.panel.column, leaf.panel.row)
+        and layout.is_spine(edge.axis, flat_line(leaf.panel, edge)) == lies_at(spine, leaf, edge)
+    }
   }
 }
 
@@ -213,7 +236,7 @@ proof fn odd_lines_are_at_the_spine(signature: Signature) {
   }
 
   if stack.first_where(leaf => leaf.panel == Panel { column: 0, row: 0 }) is some(corner) {
-    prove is_held(signature.bundle, spine, corner)
+    prove is_held(stack, spine, corner)
     prove shift_parity(corner, spine.axis) == if spine.is_far { 0 } else { 1 }
     prove every leaf in stack {
       shift_parity(leaf, spine.axis) == shift_parity(corner, spine.axis)
@@ -251,24 +274,25 @@ spec fn is_upright(page: Page, side: Side, leaf: Leaf, head: Edge) -> Bool {
 }
 
 // How many pages the reader passes before coming to this side of the leaf.
-spec fn pages_before(signature: Signature, depth: Int, leaf: Leaf, side: Side) -> Int {
+spec fn pages_before(binding: Binding, leaf_count: Int, depth: Int, leaf: Leaf, side: Side) -> Int {
   faces_up = sign(side == :back) * sign(leaf.across.is_mirrored) * sign(leaf.down.is_mirrored) > 0
   from_top = 2 * depth + if faces_up { 0 } else { 1 }
-  Binding { spine, head } = signature.binding
+  Binding { spine, head } = binding
   is_spine_on_left = x_of(spine) * y_of(head) - y_of(spine) * x_of(head) > 0
-  if is_spine_on_left { from_top } else { 2 * signature.bundle.leaves.size - 1 - from_top }
+  if is_spine_on_left { from_top } else { 2 * leaf_count - 1 - from_top }
 }
 
 spec fn reads_right(
-  signature: Signature,
+  binding: Binding,
+  leaf_count: Int,
   first_page: Int,
   depth: Int,
   leaf: Leaf,
   front: Page,
   back: Page,
 ) -> Bool {
-  front.number == first_page + pages_before(signature, depth, leaf, :front)
-    and back.number == first_page + pages_before(signature, depth, leaf, :back)
-    and is_upright(front, :front, leaf, signature.binding.head)
-    and is_upright(back, :back, leaf, signature.binding.head)
+  front.number == first_page + pages_before(binding, leaf_count, depth, leaf, :front)
+    and back.number == first_page + pages_before(binding, leaf_count, depth, leaf, :back)
+    and is_upright(front, :front, leaf, binding.head)
+    and is_upright(back, :back, leaf, binding.head)
 }
