@@ -1,8 +1,11 @@
 // Runs a script: folds each of its sheets, binds it and lays out its pages.
 import ./binding { bind, holds_every_leaf }
+import ./book { has_each_page_once, sheets_make_a_book }
 import ./bundle { Bundle, Leaf }
 import ./folding { folds_down, plan_folds, scripted_folds }
-import ./layout { Layout, has_no_stray_page, impose, marks_the_spine, reads_in_order }
+import ./layout {
+  Layout, has_no_missing_page, has_no_stray_page, impose, marks_the_spine, reads_in_order,
+}
 import ./loose { explain_loose_leaves }
 import ./problem { Problem }
 import ./script { Script, Sequence, SheetPlan, can_run, parse }
@@ -28,6 +31,7 @@ spec fn is_layout_of(layout: Layout, sequences: [Sequence], plan: SheetPlan) -> 
     and layout.first_page == plan.first_page
     and reads_in_order(layout, stack, plan.binding)
     and has_no_stray_page(layout)
+    and has_no_missing_page(layout)
     and marks_the_spine(layout, stack, plan.binding.spine)
 }
 
@@ -52,6 +56,8 @@ pub fn evaluate(source: [Str]) -> List<Layout> {
 fn lay_out_all(parsed: Script) -> List<Layout> {
   claim succeeds == every plan in parsed.sheets { can_be_bound(parsed.sequences, plan) }
 
+  claim if succeeds { has_each_page_once(result) }
+
   // No sheet is dropped from a book that's accepted.
   claim if succeeds { result.size == parsed.sheets.size }
   claim if succeeds {
@@ -74,5 +80,6 @@ fn lay_out_all(parsed: Script) -> List<Layout> {
   }
 
   if layouts.size < parsed.sheets.size { fail Refusal { problems } }
+  proof sheets_make_a_book(layouts)
   layouts
 }

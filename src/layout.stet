@@ -153,6 +153,10 @@ pub fn impose(signature: Signature, first_page: Int) -> Layout {
   claim result.sheet == signature.bundle.sheet and result.first_page == first_page
   claim reads_in_order(result, signature.bundle.leaves, signature.binding)
   claim has_no_stray_page(result)
+  claim has_no_missing_page(result) by {
+    reading_finds_every_page(result, signature.bundle.leaves, signature.binding)
+  }
+
   claim marks_the_spine(result, signature.bundle.leaves, signature.binding.spine)
 
   proof odd_lines_are_at_the_spine(signature)
@@ -195,6 +199,32 @@ pub spec fn has_no_stray_page(layout: Layout) -> Bool {
       0 <= number - layout.first_page < 2 * layout.sheet.columns * layout.sheet.rows
         and every other: Spot { other == spot or number_at(layout, other) != number }
     }
+  }
+}
+
+// Each of the sheet's own pages is printed somewhere on it.
+pub spec fn has_no_missing_page(layout: Layout) -> Bool {
+  every page in layout.first_page
+      ..layout.first_page + 2 * layout.sheet.columns * layout.sheet.rows {
+    any spot: Spot { number_at(layout, spot) is some(number) and number == page }
+  }
+}
+
+proof fn reading_finds_every_page(layout: Layout, stack: [Leaf], binding: Binding) {
+  require reads_in_order(layout, stack, binding),
+    stack.size == layout.sheet.columns * layout.sheet.rows
+  claim has_no_missing_page(layout)
+
+  prove every page in layout.first_page..layout.first_page + 2 * stack.size {
+    any spot: Spot { number_at(layout, spot) is some(number) and number == page }
+  } by {
+    index = (page - layout.first_page) / 2
+    depth = if opens_from_top(binding) { index } else { stack.size - 1 - index }
+    Panel { column, row } = stack[depth].panel
+    prove is_within(layout.sheet, column, row)
+    front = number_at(layout, Spot { side: :front, column, row })
+    back = number_at(layout, Spot { side: :back, column: layout.sheet.columns - 1 - column, row })
+    prove (front is some(a) and a == page) or (back is some(b) and b == page)
   }
 }
 
