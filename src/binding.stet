@@ -3,7 +3,11 @@
 // Trimming cuts every fold but those at the spine. So a leaf stays in the book only if the paper
 // carries on around the spine into another leaf. It's loose if the sheet ends there instead.
 import ./bundle { Bundle, Leaf, Panel, line_of }
-import ./geometry { Edge, Extent, Fold, one_leaf }
+import ./creases {
+  crossing_fold_keeps_creases, is_stranded, lists_creases, parallel_fold_adds_a_crease, place_of,
+  responsible_step,
+}
+import ./geometry { Edge, Extent, Fold, can_fold, extent_after, one_leaf }
 
 // The edges of the folded bundle that become the book's spine and the top of its pages.
 pub data Binding { spine: Edge, head: Edge } where spine.axis != head.axis
@@ -67,13 +71,30 @@ pub fn bind(bundle: Bundle, binding: Binding) -> Signature? {
 // The index of the first fold that lines up `cut_edge` of the sheet with a crease. Later folds move
 // the two together, so from then on that crease can't be the spine without leaving leaves loose.
 pub fn fold_that_strands(sheet: Extent, folds: [Fold], cut_edge: Edge) -> Size? {
+  proved require can_fold(sheet, folds)
+  claim if result is some(index) { index < folds.size }
+  claim (result else folds.size) == responsible_step(sheet, folds, cut_edge)
+
   var extent = sheet, edge_line = sheet.line_at(cut_edge), creases = List<Int>()
   for index, fold in folds {
+    invariant extent == extent_after(sheet, folds[..index])
+    invariant edge_line == place_of(sheet, folds[..index], cut_edge.axis, sheet.line_at(cut_edge))
+    invariant lists_creases(sheet, folds[..index], cut_edge.axis, creases)
+    invariant not creases.has(edge_line)
+    invariant index <= responsible_step(sheet, folds, cut_edge)
+
+    prove folds[..index + 1] == folds[..index] + [fold]
     if fold.edge.axis == cut_edge.axis {
+      spec before = creases
       creases.push(extent.crease(fold))
       for edit crease in creases { crease = extent.line_after(fold, crease) }
       edge_line = extent.line_after(fold, edge_line)
+      proof parallel_fold_adds_a_crease(sheet, folds[..index], fold, before, creases)
+      prove creases.has(edge_line) == is_stranded(sheet, folds[..index + 1], cut_edge)
       if creases.has(edge_line) { return index }
+    } else {
+      proof crossing_fold_keeps_creases(sheet, folds[..index], fold, cut_edge.axis, creases)
+      prove not is_stranded(sheet, folds[..index + 1], cut_edge)
     }
 
     extent = extent.after(fold)

@@ -1,7 +1,7 @@
 // Explains why a bundle can't be bound: the step responsible, and the pages that would fall out.
 import ./binding { cut_edge_at_spine, fold_that_strands }
 import ./bundle { Bundle }
-import ./geometry { Edge, Fold, one_leaf }
+import ./geometry { Edge, Fold, can_fold, one_leaf }
 import ./layout { leaf_index }
 import ./problem { Problem }
 import ./script { Sequence, SheetPlan, can_run }
@@ -43,6 +43,7 @@ data Stranded { cut_edges: List<Edge> = [], leaf_indexes: List<Int> = [] }
 // the spine has no crease.
 fn find_stranded(plan: SheetPlan, folds: [Fold], bundle: Bundle) -> List<(Size?, Stranded)> {
   require bundle.extent == one_leaf
+  proved require can_fold(plan.sheet, folds)
 
   spine = plan.binding.spine
   var groups = List<(Size?, Stranded)>()
@@ -76,7 +77,7 @@ pub fn explain_loose_leaves(
   bundle: Bundle,
 ) -> List<Problem> {
   require bundle.extent == one_leaf
-  proved require can_run(sequences, plan.steps)
+  proved require can_run(sequences, plan.steps), can_fold(plan.sheet, folds)
 
   find_stranded(plan, folds, bundle).map(((culprit, stranded)) => {
     leaves = stranded.leaf_indexes.size.with_noun("leaf", "leaves")
