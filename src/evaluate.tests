@@ -2,7 +2,7 @@
 fn problems(script: Str) -> List<Text> {
   _ = evaluate(script.split(';').list()) catch refusal {
     return refusal.problems.flat_map(
-      problem => ["{problem.line}: {problem.message}"] + problem.notes
+      problem => ["{problem.line}: {problem.message}"] + problem.notes()
     )
   }
 

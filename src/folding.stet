@@ -81,9 +81,7 @@ fn exact_fold(extent: Extent, step: FoldStep, line: Int) -> Fold {
     fail Problem {
       line,
       message: "the bundle is {size}, so folding it in half would cross its pages",
-      notes: [
-        "Say how many leaves to lift, as in `fold {edge.name} 1 {way.name} {edge.opposite().name}`.",
-      ],
+      advice: "Say how many leaves to lift, as in `fold {edge.name} 1 {way.name} {edge.opposite().name}`.",
     }
   }
 
@@ -127,7 +125,7 @@ pub fn plan_folds(sequences: [Sequence], plan: SheetPlan) -> List<Fold> {
     fail Problem {
       line: plan.spine_line,
       message: "the bundle is still {extent.columns} x {extent.rows} leaves",
-      notes: ["Fold it down to the size of one leaf before picking its spine."],
+      advice: "Fold it down to the size of one leaf before picking its spine.",
     }
   }
 

@@ -3,23 +3,23 @@ import ./binding { cut_edge_at_spine, fold_that_strands }
 import ./bundle { Bundle }
 import ./geometry { Edge, Fold, can_fold, one_leaf }
 import ./layout { leaf_index }
-import ./problem { Problem }
+import ./problem { PageRange, Problem }
 import ./script { Sequence, SheetPlan, can_run }
 import ./walk { locate_fold }
 
-// Lists the pages of the leaves at these places in the book, as in "1-4, 15-16".
-fn page_ranges(first_page: Int, leaf_indexes: [Int]) -> Text {
-  var ranges = List<(Int, Int)>()
+// The pages of the leaves at these places in the book.
+fn page_ranges(first_page: Int, leaf_indexes: [Int]) -> List<PageRange> {
+  var ranges = List<PageRange>()
   for index in leaf_indexes.sorted() {
     page = first_page + 2 * index
-    if edit ranges.last() is some(range) and range.1 + 1 == page {
-      range.1 = page + 1
+    if edit ranges.last() is some(range) and range.last + 1 == page {
+      range.last = page + 1
     } else {
-      ranges.push((page, page + 1))
+      ranges.push(PageRange { first: page, last: page + 1 })
     }
   }
 
-  ranges.map(((first, last)) => "{first}-{last}").join(", ")
+  ranges
 }
 
 // If a sheet has an even number of columns, its left and right edges end up on the same side of the
@@ -81,12 +81,13 @@ pub fn explain_loose_leaves(
 
   find_stranded(plan, folds, bundle).map(((culprit, stranded)) => {
     leaves = stranded.leaf_indexes.size.with_noun("leaf", "leaves")
-    loss = "Pages {page_ranges(plan.first_page, stranded.leaf_indexes)} would fall out."
+    loose_pages = page_ranges(plan.first_page, stranded.leaf_indexes)
     spine = plan.binding.spine.name
     index = culprit else return Problem {
       line: plan.spine_line,
       message: "the bundle has no fold at its {spine} edge, so {leaves} would be loose",
-      notes: [loss, advice(bundle)],
+      loose_pages,
+      advice: advice(bundle),
     }
 
     edges = stranded.cut_edges.map(edge => edge.name).join(" and ")
@@ -97,7 +98,9 @@ pub fn explain_loose_leaves(
       line,
       uses,
       message: "this fold prevents binding: {leaves} would be loose",
-      notes: [cause, loss, advice(bundle)],
+      cause,
+      loose_pages,
+      advice: advice(bundle),
     }
   })
 }

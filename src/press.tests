@@ -168,7 +168,7 @@ pub fn check_refusal(
   var flagged = List<(Int, List<Int>)>()
   for problem in problems {
     loss =
-      problem.notes.first_where(note => note.starts_with("Pages")) else panic("{problem.message}")
+      problem.notes().first_where(note => note.starts_with("Pages")) else panic("{problem.message}")
     pages = pages_in(loss)
     for page in pages {
       flagged.push((page, [problem.line] + problem.uses.map(use => use.line)))
@@ -177,7 +177,8 @@ pub fn check_refusal(
     expect problem.message.ends_with(
       " {(pages.size / 2).with_noun("leaf", "leaves")} would be loose"
     )
-    expect problem.notes.has("With these folds, {spines} would hold every leaf.") == (spines != "")
+    expect problem.notes().has("With these folds, {spines} would hold every leaf.")
+      == (spines != "")
   }
 
   expect not loose.is_empty()

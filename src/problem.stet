@@ -3,9 +3,32 @@
 // A line that runs a named sequence.
 pub data Use { line: Int, name: Text }
 
+// The pages from `first` to `last`, including both.
+pub data PageRange { first: Int, last: Int }
+
 // Lines are counted from 1. If `line` is in a sequence, `uses` says how the sheet got there,
-// innermost first. Each of the `notes` is a sentence.
-pub data Problem { line: Int, uses: List<Use> = [], message: Text, notes: List<Text> = [] }
+// innermost first. The `cause` and the `advice` are sentences.
+pub data Problem {
+  line: Int,
+  uses: List<Use> = [],
+  message: Text,
+  cause: Text? = none,
+  loose_pages: List<PageRange> = [],
+  advice: Text? = none,
+}
+
+// The sentences that follow the message.
+pub fn Problem.notes(self) -> List<Text> {
+  var notes = List<Text>()
+  if @cause is some(cause) { notes.push(cause) }
+  if not @loose_pages.is_empty() {
+    ranges = @loose_pages.map(range => "{range.first}-{range.last}")
+    notes.push("Pages {ranges.join(", ")} would fall out.")
+  }
+
+  if @advice is some(advice) { notes.push(advice) }
+  notes
+}
 
 fn add_place(edit out: List<Text>, file: Str, source: [Str], line: Int, message: Str) {
   out.push("{file}:{line}: {message}")
@@ -22,14 +45,14 @@ pub fn Problem.describe(self, file: Str, source: [Str]) -> Text {
     add_place(edit out, file, source, use.line, "note: that's in `{use.name}`, which is used here")
   }
 
-  for note in @notes { out.push("  {note}") }
+  for note in @notes() { out.push("  {note}") }
 
   // Standard error lets color codes through, and a script's could hide the rest of the message.
   out.join("\n").replace("\u{1b}", `\x1b`)
 }
 
 test "a problem quotes its line" {
-  problem = Problem { line: 2, message: "no such edge", notes: ["Try left."] }
+  problem = Problem { line: 2, message: "no such edge", advice: "Try left." }
   expect problem.describe("a.fold", ["sheet 2 x 1", "  spine up"])
     == "a.fold:2: error: no such edge\n    2 | spine up\n  Try left."
 }
