@@ -307,9 +307,18 @@ spec fn is_upright(page: Page, side: Side, leaf: Leaf, head: Edge) -> Bool {
 spec fn pages_before(binding: Binding, leaf_count: Int, depth: Int, leaf: Leaf, side: Side) -> Int {
   faces_up = sign(side == :back) * sign(leaf.across.is_mirrored) * sign(leaf.down.is_mirrored) > 0
   from_top = 2 * depth + if faces_up { 0 } else { 1 }
+  if is_spine_on_left(binding) { from_top } else { 2 * leaf_count - 1 - from_top }
+}
+
+// Whether the spine is on the left for someone who looks down on the bundle with its head up.
+spec fn is_spine_on_left(binding: Binding) -> Bool {
   Binding { spine, head } = binding
-  is_spine_on_left = x_of(spine) * y_of(head) - y_of(spine) * x_of(head) > 0
-  if is_spine_on_left { from_top } else { 2 * leaf_count - 1 - from_top }
+  x_of(spine) * y_of(head) - y_of(spine) * x_of(head) > 0
+}
+
+// The leaf that the reader comes to after passing `index` others, or none if there's no such leaf.
+pub spec fn leaf_in_book(stack: [Leaf], binding: Binding, index: Int) -> Leaf? {
+  stack.get(if is_spine_on_left(binding) { index } else { stack.size - 1 - index })
 }
 
 spec fn reads_right(

@@ -1,16 +1,103 @@
 // Explains why a bundle can't be bound: the step responsible, and the pages that would fall out.
-import ./binding { cut_edge_at_spine, fold_that_strands }
-import ./bundle { Bundle }
+import ./binding { Binding, cut_edge_at_spine, fold_that_strands, holds_every_leaf, is_held }
+import ./bundle { Bundle, Leaf }
+import ./creases { responsible_step }
+import ./folding { flags_step }
 import ./geometry { Edge, Fold, can_fold, one_leaf }
-import ./layout { leaf_index }
-import ./problem { PageRange, Problem }
+import ./layout { leaf_in_book, leaf_index }
+import ./problem { PageRange, Problem, includes }
 import ./script { Sequence, SheetPlan, can_run }
-import ./walk { locate_fold }
+import ./walk { locate_fold, written_out }
+
+// If the leaf at this place in the book is loose, the edge of the sheet that it has at the spine.
+spec fn cut_edge_of(stack: [Leaf], binding: Binding, index: Int) -> Edge? {
+  leaf = try leaf_in_book(stack, binding, index)
+  if is_held(stack, binding.spine, leaf) { none } else { leaf.edge_toward(binding.spine) }
+}
+
+// The step that's responsible if the leaf at this place in the book is loose, and otherwise none.
+// `stack` is the plan's sheet after its `folds`.
+spec fn blame_for_leaf(plan: SheetPlan, folds: [Fold], stack: [Leaf], index: Int) -> Int? {
+  responsible_step(plan.sheet, folds, try cut_edge_of(stack, plan.binding, index))
+}
+
+// Whether this page would fall out, and the problem flags the step that's responsible.
+spec fn accounts_for(
+  problem: Problem,
+  sequences: [Sequence],
+  plan: SheetPlan,
+  folds: [Fold],
+  stack: [Leaf],
+  page: Int,
+) -> Bool {
+  blame_for_leaf(plan, folds, stack, (page - plan.first_page).floor_div(2)) is some(step)
+    and flags_step(problem, sequences, plan, step)
+}
+
+// Each page that would fall out is listed by a problem that flags the step responsible.
+pub spec fn lists_every_loose_page(
+  problems: [Problem],
+  sequences: [Sequence],
+  plan: SheetPlan,
+  folds: [Fold],
+  stack: [Leaf],
+) -> Bool {
+  every page in plan.first_page..plan.first_page + 2 * stack.size {
+    if blame_for_leaf(plan, folds, stack, (page - plan.first_page).floor_div(2)) is some(step) {
+      any problem in problems {
+        includes(problem.loose_pages, page) and flags_step(problem, sequences, plan, step)
+      }
+    }
+  }
+}
+
+// The problem lists some pages, and the step that it flags is responsible for losing each of them.
+pub spec fn lists_only_its_own_pages(
+  problem: Problem,
+  sequences: [Sequence],
+  plan: SheetPlan,
+  folds: [Fold],
+  stack: [Leaf],
+) -> Bool {
+  not problem.loose_pages.is_empty() and every page: Int {
+    if includes(problem.loose_pages, page) {
+      accounts_for(problem, sequences, plan, folds, stack, page)
+    }
+  }
+}
+
+spec fn are_pages_of(ranges: [PageRange], first_page: Int, leaf_indexes: [Int]) -> Bool {
+  ranges.is_empty() == leaf_indexes.is_empty()
+    and (every index in leaf_indexes {
+      includes(ranges, first_page + 2 * index) and includes(ranges, first_page + 2 * index + 1)
+    })
+    and every page: Int {
+      if includes(ranges, page) {
+        any index in leaf_indexes { (page - first_page).floor_div(2) == index }
+      }
+    }
+}
 
 // The pages of the leaves at these places in the book.
 fn page_ranges(first_page: Int, leaf_indexes: [Int]) -> List<PageRange> {
+  claim are_pages_of(result, first_page, leaf_indexes)
+
   var ranges = List<PageRange>()
-  for index in leaf_indexes.sorted() {
+  sorted = leaf_indexes.sorted()
+  for done, index in sorted {
+    invariant ranges.is_empty() == (done == 0)
+    invariant every range in ranges { range.first <= range.last }
+    invariant every i in 0..done {
+      includes(ranges, first_page + 2 * sorted[i])
+        and includes(ranges, first_page + 2 * sorted[i] + 1)
+    }
+
+    invariant every page: Int {
+      if includes(ranges, page) {
+        any i in 0..done { (page - first_page).floor_div(2) == sorted[i] }
+      }
+    }
+
     page = first_page + 2 * index
     if edit ranges.last() is some(range) and range.last + 1 == page {
       range.last = page + 1
@@ -36,25 +123,66 @@ fn advice(bundle: Bundle) -> Text {
   "With these folds, {spines.join(" or ")} would hold every leaf."
 }
 
+// The places in the book of the leaves that have this edge of the sheet at the spine.
+fn leaves_ending_at(bundle: Bundle, binding: Binding, edge: Edge) -> List<Int> {
+  require bundle.extent == one_leaf
+  claim every index in result { cut_edge_of(bundle.leaves, binding, index) == edge }
+  claim every index in 0..bundle.leaves.size {
+    if cut_edge_of(bundle.leaves, binding, index) == edge { result.has(index) }
+  }
+
+  var leaf_indexes = List<Int>()
+  for depth, leaf in bundle.leaves {
+    invariant every index in leaf_indexes { cut_edge_of(bundle.leaves, binding, index) == edge }
+    invariant every index in 0..bundle.leaves.size {
+      if leaf_index(binding, bundle.leaves.size, index) < depth
+          and cut_edge_of(bundle.leaves, binding, index) == edge {
+        leaf_indexes.has(index)
+      }
+    }
+
+    if cut_edge_at_spine(bundle, binding.spine, leaf) == edge {
+      leaf_indexes.push(leaf_index(binding, bundle.leaves.size, depth))
+    }
+  }
+
+  leaf_indexes
+}
+
 // The loose leaves that one step is responsible for.
 data Stranded { cut_edges: List<Edge> = [], leaf_indexes: List<Int> = [] }
+
+spec fn is_sound(group: (Size?, Stranded), plan: SheetPlan, folds: [Fold], stack: [Leaf]) -> Bool {
+  (culprit, stranded) = group
+  (culprit else -1) < folds.size
+    and not stranded.leaf_indexes.is_empty()
+    and every index in stranded.leaf_indexes {
+      blame_for_leaf(plan, folds, stack, index) == (culprit else folds.size)
+    }
+}
 
 // Groups the loose leaves by the index of the fold that's responsible. That's none for them all if
 // the spine has no crease.
 fn find_stranded(plan: SheetPlan, folds: [Fold], bundle: Bundle) -> List<(Size?, Stranded)> {
   require bundle.extent == one_leaf
   proved require can_fold(plan.sheet, folds)
+  claim every group in result { is_sound(group, plan, folds, bundle.leaves) }
+  claim every index in 0..bundle.leaves.size {
+    if blame_for_leaf(plan, folds, bundle.leaves, index) is not none {
+      any group in result { group.1.leaf_indexes.has(index) }
+    }
+  }
 
-  spine = plan.binding.spine
   var groups = List<(Size?, Stranded)>()
-  for edge in Edge.all {
-    var leaf_indexes = List<Int>()
-    for depth, leaf in bundle.leaves {
-      if cut_edge_at_spine(bundle, spine, leaf) == edge {
-        leaf_indexes.push(leaf_index(plan.binding, bundle.leaves.size, depth))
+  for done, edge in Edge.all {
+    invariant every group in groups { is_sound(group, plan, folds, bundle.leaves) }
+    invariant every index in 0..bundle.leaves.size {
+      if cut_edge_of(bundle.leaves, plan.binding, index) is some(cut) and Int(cut) < done {
+        any group in groups { group.1.leaf_indexes.has(index) }
       }
     }
 
+    leaf_indexes = leaves_ending_at(bundle, plan.binding, edge)
     if leaf_indexes.is_empty() { continue }
     culprit = fold_that_strands(plan.sheet, folds, edge)
     if edit groups.first_where(group => group.0 == culprit) is some(group) {
@@ -68,6 +196,43 @@ fn find_stranded(plan: SheetPlan, folds: [Fold], bundle: Bundle) -> List<(Size?,
   groups.sorted_by(group => group.0 else 0)
 }
 
+// `culprit` is the index of the fold that's responsible, or none for the spine.
+fn explain(
+  sequences: [Sequence],
+  plan: SheetPlan,
+  bundle: Bundle,
+  culprit: Size?,
+  stranded: Stranded,
+) -> Problem {
+  require bundle.extent == one_leaf
+  proved require can_run(sequences, plan.steps)
+  claim flags_step(result, sequences, plan, culprit else written_out(sequences, plan.steps).size)
+  claim are_pages_of(result.loose_pages, plan.first_page, stranded.leaf_indexes)
+
+  leaves = stranded.leaf_indexes.size.with_noun("leaf", "leaves")
+  loose_pages = page_ranges(plan.first_page, stranded.leaf_indexes)
+  spine = plan.binding.spine.name
+  index = culprit else return Problem {
+    line: plan.spine_line,
+    message: "the bundle has no fold at its {spine} edge, so {leaves} would be loose",
+    loose_pages,
+    advice: advice(bundle),
+  }
+
+  edges = stranded.cut_edges.map(edge => edge.name).join(" and ")
+  noun = if stranded.cut_edges.size == 1 { "edge" } else { "edges" }
+  cause = "It puts the sheet's {edges} {noun} in line with a crease that ends up at the spine (line {plan.spine_line})."
+  (line, uses) = locate_fold(sequences, plan.steps, index)
+  Problem {
+    line,
+    uses,
+    message: "this fold prevents binding: {leaves} would be loose",
+    cause,
+    loose_pages,
+    advice: advice(bundle),
+  }
+}
+
 // Returns a Problem for each step that's responsible for a loose leaf. `bundle` is the plan's sheet
 // after its `folds`.
 pub fn explain_loose_leaves(
@@ -78,29 +243,45 @@ pub fn explain_loose_leaves(
 ) -> List<Problem> {
   require bundle.extent == one_leaf
   proved require can_run(sequences, plan.steps), can_fold(plan.sheet, folds)
+  proved require folds.size == written_out(sequences, plan.steps).size
+  claim lists_every_loose_page(result, sequences, plan, folds, bundle.leaves)
+  claim every problem in result {
+    lists_only_its_own_pages(problem, sequences, plan, folds, bundle.leaves)
+  }
 
-  find_stranded(plan, folds, bundle).map(((culprit, stranded)) => {
-    leaves = stranded.leaf_indexes.size.with_noun("leaf", "leaves")
-    loose_pages = page_ranges(plan.first_page, stranded.leaf_indexes)
-    spine = plan.binding.spine.name
-    index = culprit else return Problem {
-      line: plan.spine_line,
-      message: "the bundle has no fold at its {spine} edge, so {leaves} would be loose",
-      loose_pages,
-      advice: advice(bundle),
+  claim result.is_empty() == holds_every_leaf(bundle.leaves, plan.binding.spine)
+
+  spec stack = bundle.leaves
+  groups = find_stranded(plan, folds, bundle)
+  var problems = List<Problem>()
+  for done, (culprit, stranded) in groups {
+    invariant problems.size == done
+    invariant every i in 0..done {
+      flags_step(problems[i], sequences, plan, groups[i].0 else folds.size)
+        and are_pages_of(problems[i].loose_pages, plan.first_page, groups[i].1.leaf_indexes)
     }
 
-    edges = stranded.cut_edges.map(edge => edge.name).join(" and ")
-    noun = if stranded.cut_edges.size == 1 { "edge" } else { "edges" }
-    cause = "It puts the sheet's {edges} {noun} in line with a crease that ends up at the spine (line {plan.spine_line})."
-    (line, uses) = locate_fold(sequences, plan.steps, index)
-    Problem {
-      line,
-      uses,
-      message: "this fold prevents binding: {leaves} would be loose",
-      cause,
-      loose_pages,
-      advice: advice(bundle),
-    }
-  })
+    problems.push(explain(sequences, plan, bundle, culprit, stranded))
+  }
+
+  prove every i in 0..groups.size {
+    lists_only_its_own_pages(problems[i], sequences, plan, folds, stack)
+  } by {
+    prove is_sound(groups[i], plan, folds, stack)
+  }
+
+  prove every depth, leaf in stack {
+    is_held(stack, plan.binding.spine, leaf) or not groups.is_empty()
+  } by {
+    prove leaf_in_book(stack, plan.binding, leaf_index(plan.binding, stack.size, depth)) == leaf
+    prove is_held(stack, plan.binding.spine, leaf)
+      or blame_for_leaf(plan, folds, stack, leaf_index(plan.binding, stack.size, depth)) is not none
+  }
+
+  prove if not groups.is_empty() { not holds_every_leaf(stack, plan.binding.spine) } by {
+    prove is_sound(groups[0], plan, folds, stack)
+    prove blame_for_leaf(plan, folds, stack, groups[0].1.leaf_indexes[0]) is not none
+  }
+
+  problems
 }

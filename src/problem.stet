@@ -6,6 +6,10 @@ pub data Use { line: Int, name: Text }
 // The pages from `first` to `last`, including both.
 pub data PageRange { first: Int, last: Int }
 
+pub spec fn includes(ranges: [PageRange], page: Int) -> Bool {
+  any range in ranges { range.first <= page <= range.last }
+}
+
 // Lines are counted from 1. If `line` is in a sequence, `uses` says how the sheet got there,
 // innermost first. The `cause` and the `advice` are sentences.
 pub data Problem {
