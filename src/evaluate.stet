@@ -2,17 +2,18 @@
 import ./binding { bind, holds_every_leaf }
 import ./book { has_each_page_once, sheets_make_a_book }
 import ./bundle { Bundle, Leaf }
-import ./folding { folds_down, plan_folds, scripted_folds }
+import ./folding { flags_step, folds_down, plan_folds, scripted_folds }
 import ./layout {
   Layout, has_no_missing_page, has_no_stray_page, impose, marks_the_spine, reads_in_order,
 }
-import ./loose { explain_loose_leaves }
+import ./loose { explain_loose_leaves, lists_every_loose_page, lists_only_its_own_pages }
 import ./problem { Problem }
 import ./script { Script, Sequence, SheetPlan, can_run, parse }
 import ./stack { stack_after }
 
 // One bad sheet spoils the book, so a refusal comes with no layout at all.
-pub data Refusal { problems: List<Problem> }
+pub type Refusal { pub readonly problems: List<Problem> }
+  claim not @problems.is_empty()
 
 // A sheet's leaves from the top down, once it's folded as its script says.
 spec fn scripted_stack(sequences: [Sequence], plan: SheetPlan) -> [Leaf] {
@@ -35,10 +36,35 @@ spec fn is_layout_of(layout: Layout, sequences: [Sequence], plan: SheetPlan) -> 
     and marks_the_spine(layout, stack, plan.binding.spine)
 }
 
+// Whether the problems leave out nothing that's wrong with this sheet. That's the first step that
+// can't be carried out, or else each page that would fall out.
+spec fn covers_sheet(problems: [Problem], sequences: [Sequence], plan: SheetPlan) -> Bool {
+  folds = scripted_folds(sequences, plan)
+  if folds_down(sequences, plan) {
+    lists_every_loose_page(problems, sequences, plan, folds, scripted_stack(sequences, plan))
+  } else {
+    any problem in problems { flags_step(problem, sequences, plan, folds.size) }
+  }
+}
+
+// Whether this sheet really has the problem, at the step that's flagged.
+spec fn is_problem_of(problem: Problem, sequences: [Sequence], plan: SheetPlan) -> Bool {
+  folds = scripted_folds(sequences, plan)
+  if folds_down(sequences, plan) {
+    lists_only_its_own_pages(problem, sequences, plan, folds, scripted_stack(sequences, plan))
+  } else {
+    flags_step(problem, sequences, plan, folds.size) and problem.loose_pages.is_empty()
+  }
+}
+
 fn lay_out(sequences: [Sequence], plan: SheetPlan) -> Layout {
   proved require can_run(sequences, plan.steps)
   claim succeeds == can_be_bound(sequences, plan)
   claim if succeeds { is_layout_of(result, sequences, plan) }
+  claim if fails refusal {
+    covers_sheet(refusal.problems, sequences, plan)
+      and every problem in refusal.problems { is_problem_of(problem, sequences, plan) }
+  }
 
   folds = plan_folds(sequences, plan) catch problem { fail Refusal { problems: [problem] } }
   folded = Bundle.after_folds(plan.sheet, folds)
@@ -53,6 +79,16 @@ pub fn evaluate(source: [Str]) -> List<Layout> {
   lay_out_all(parsed)
 }
 
+// Whether these are the problems of all the sheets that can't be bound, and no others.
+spec fn is_refusal_of(problems: [Problem], sequences: [Sequence], sheets: [SheetPlan]) -> Bool {
+  (every plan in sheets {
+    can_be_bound(sequences, plan) or covers_sheet(problems, sequences, plan)
+  })
+    and every problem in problems {
+      any plan in sheets { is_problem_of(problem, sequences, plan) }
+    }
+}
+
 fn lay_out_all(parsed: Script) -> List<Layout> {
   claim succeeds == every plan in parsed.sheets { can_be_bound(parsed.sequences, plan) }
 
@@ -64,9 +100,14 @@ fn lay_out_all(parsed: Script) -> List<Layout> {
     every index, layout in result { is_layout_of(layout, parsed.sequences, parsed.sheets[index]) }
   }
 
+  claim if fails refusal {
+    is_refusal_of(refusal.problems, parsed.sequences, parsed.sheets)
+  }
+
   var layouts = List<Layout>(), problems = List<Problem>()
   for done, plan in parsed.sheets {
-    invariant layouts.size <= done
+    invariant layouts.size <= done and problems.is_empty() == (layouts.size == done)
+    invariant is_refusal_of(problems, parsed.sequences, parsed.sheets[..done])
     invariant (layouts.size == done)
       == every i in 0..done { can_be_bound(parsed.sequences, parsed.sheets[i]) }
     invariant if layouts.size == done {
@@ -74,6 +115,13 @@ fn lay_out_all(parsed: Script) -> List<Layout> {
     }
 
     layouts.push(lay_out(parsed.sequences, plan) catch refusal {
+      proof problems_add_up(
+        problems,
+        refusal.problems,
+        parsed.sequences,
+        parsed.sheets[..done],
+        plan,
+      )
       problems.extend(refusal.problems)
       continue
     })
@@ -82,4 +130,21 @@ fn lay_out_all(parsed: Script) -> List<Layout> {
   if layouts.size < parsed.sheets.size { fail Refusal { problems } }
   proof sheets_make_a_book(layouts)
   layouts
+}
+
+proof fn problems_add_up(
+  earlier: [Problem],
+  added: [Problem],
+  sequences: [Sequence],
+  sheets: [SheetPlan],
+  plan: SheetPlan,
+) {
+  require is_refusal_of(earlier, sequences, sheets), covers_sheet(added, sequences, plan)
+  require every problem in added { is_problem_of(problem, sequences, plan) }
+  claim is_refusal_of(earlier + added, sequences, sheets + [plan])
+
+  prove covers_sheet(earlier + added, sequences, plan)
+  prove every sheet in sheets {
+    if covers_sheet(earlier, sequences, sheet) { covers_sheet(earlier + added, sequences, sheet) }
+  }
 }

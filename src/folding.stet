@@ -57,7 +57,7 @@ fn describe_length(extent: Extent, axis: Axis) -> Text {
 
 fn exact_fold(extent: Extent, step: FoldStep, line: Int) -> Fold {
   claim fold_for(extent, step) == if succeeds { some(result) } else { none }
-  claim if fails problem { problem.line == line }
+  claim if fails problem { problem.line == line and problem.loose_pages.is_empty() }
   claim if succeeds {
     extent.allows(result) and result.edge == step.edge and result.way == step.way
   }
@@ -104,6 +104,7 @@ pub fn plan_folds(sequences: [Sequence], plan: SheetPlan) -> List<Fold> {
   // It flags the first fold that can't be made, or else the spine that comes too soon.
   claim if fails problem {
     flags_step(problem, sequences, plan, scripted_folds(sequences, plan).size)
+      and problem.loose_pages.is_empty()
   }
 
   spec all = written_out(sequences, plan.steps)
