@@ -73,6 +73,11 @@ fn Leaf.after(self, extent: Extent, fold: Fold) -> Leaf {
   }
 }
 
+// The grid line of the flat sheet that runs along this edge of a panel.
+pub spec fn flat_line(panel: Panel, edge: Edge) -> Int {
+  (if edge.axis == :across { panel.column } else { panel.row }) + if edge.is_far { 1 } else { 0 }
+}
+
 // The grid line on which an edge of the flat leaf now lies.
 pub spec fn line_of(leaf: Leaf, edge: Edge) -> Int {
   lie = leaf.along(edge.axis)

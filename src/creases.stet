@@ -1,6 +1,9 @@
 // Where a sheet's grid lines go as it's folded, and which of them are creased. This holds only
 // claims and proofs, which say what it means for a fold to be responsible for a loose leaf.
-import ./geometry { Axis, Edge, Extent, Fold, extent_after }
+import ./binding { cut_edge_at_spine, is_held }
+import ./bundle { Bundle, Leaf, Panel, flat_line, is_within, line_of }
+import ./geometry { Axis, Edge, Extent, Fold, can_fold, extent_after, one_leaf }
+import ./stack { moved, stack_after }
 
 // Where a grid line of the flat sheet lies in the bundle after these folds.
 pub spec fn place_of(sheet: Extent, folds: [Fold], axis: Axis, line: Int) -> Int {
@@ -53,6 +56,104 @@ pub spec fn responsible_step(sheet: Extent, folds: [Fold], cut_edge: Edge) -> In
 
   range_list(0, folds.size).find_where(index => is_stranded(sheet, folds[..index + 1], cut_edge))
     else folds.size
+}
+
+// A planner is never told that the spine has no fold when it has one, and never sent to a fold when
+// the spine is just an open edge. This checks the rule above against the leaves themselves.
+pub proof fn spine_is_blamed_only_if_open(bundle: Bundle, folds: [Fold], spine: Edge, loose: Leaf) {
+  require can_fold(bundle.sheet, folds), bundle.leaves == stack_after(bundle.sheet, folds)
+  require bundle.extent == one_leaf, extent_after(bundle.sheet, folds) == one_leaf
+  require bundle.leaves.has(loose), not is_held(bundle.leaves, spine, loose)
+  claim (responsible_step(bundle.sheet, folds, loose.edge_toward(spine)) == folds.size)
+    == every leaf in bundle.leaves { not is_held(bundle.leaves, spine, leaf) }
+
+  sheet = bundle.sheet
+  axis = spine.axis
+  cut_edge = loose.edge_toward(spine)
+  spine_line = one_leaf.line_at(spine)
+  leaves_follow_their_lines(sheet, folds)
+  prove cut_edge_at_spine(bundle, spine, loose) == cut_edge
+  prove follows_its_lines(sheet, folds, loose)
+  prove flat_line(loose.panel, cut_edge) == sheet.line_at(cut_edge)
+  prove place_of(sheet, folds, axis, sheet.line_at(cut_edge)) == spine_line
+
+  // So the cut edge is stranded in the end exactly if the spine has a crease.
+  prove every leaf in bundle.leaves {
+    if is_held(bundle.leaves, spine, leaf) { has_crease_at(sheet, folds, axis, spine_line) }
+  } by {
+    line = flat_line(leaf.panel, leaf.edge_toward(spine))
+    prove cut_edge_at_spine(bundle, spine, leaf) is none
+    prove follows_its_lines(sheet, folds, leaf)
+    prove 0 < line < sheet.along(axis) and place_of(sheet, folds, axis, line) == spine_line
+    paper_is_not_stretched(sheet, folds, axis, line - 1)
+    paper_is_not_stretched(sheet, folds, axis, line)
+    prove is_crease(sheet, folds, axis, line)
+  }
+
+  prove every line in 1..sheet.along(axis) {
+    if place_of(sheet, folds, axis, line) == spine_line {
+      any leaf in bundle.leaves { is_held(bundle.leaves, spine, leaf) }
+    }
+  } by {
+    panel = if axis == :across {
+      Panel { column: line, row: 0 }
+    } else {
+      Panel { column: 0, row: line }
+    }
+
+    prove bundle.leaves.count(leaf => leaf.panel == panel) == 1
+    if bundle.leaves.first_where(leaf => leaf.panel == panel) is some(leaf) {
+      prove follows_its_lines(sheet, folds, leaf)
+      prove cut_edge_at_spine(bundle, spine, leaf) is none
+    }
+  }
+
+  step = responsible_step(sheet, folds, cut_edge)
+  if step < folds.size {
+    stays_stranded(sheet, folds, cut_edge, step + 1)
+  } else if folds.size > 0 {
+    prove not is_stranded(sheet, folds[..folds.size - 1 + 1], cut_edge)
+  }
+}
+
+// No later fold can part an edge from the crease that it's in line with.
+proof fn stays_stranded(sheet: Extent, folds: [Fold], cut_edge: Edge, count: Int) {
+  require can_fold(sheet, folds),
+    0 <= count <= folds.size,
+    is_stranded(sheet, folds[..count], cut_edge)
+  claim is_stranded(sheet, folds, cut_edge)
+  decreases folds.size - count
+
+  if count < folds.size {
+    prove folds[..count + 1] == folds[..count] + [folds[count]]
+    creases_after_fold(sheet, folds[..count], folds[count], cut_edge.axis)
+    prove is_stranded(sheet, folds[..count + 1], cut_edge)
+    stays_stranded(sheet, folds, cut_edge, count + 1)
+  }
+}
+
+// Whether the leaf lies between the places of the grid lines around its panel.
+spec fn follows_its_lines(sheet: Extent, folds: [Fold], leaf: Leaf) -> Bool {
+  is_within(sheet, leaf.panel.column, leaf.panel.row)
+    and line_of(leaf, :left) == place_of(sheet, folds, :across, leaf.panel.column)
+    and line_of(leaf, :right) == place_of(sheet, folds, :across, leaf.panel.column + 1)
+    and line_of(leaf, :top) == place_of(sheet, folds, :down, leaf.panel.row)
+    and line_of(leaf, :bottom) == place_of(sheet, folds, :down, leaf.panel.row + 1)
+}
+
+proof fn leaves_follow_their_lines(sheet: Extent, folds: [Fold]) {
+  claim every leaf in stack_after(sheet, folds) { follows_its_lines(sheet, folds, leaf) }
+
+  if folds.last() is some(fold) {
+    earlier = folds[..folds.size - 1]
+    leaves_follow_their_lines(sheet, earlier)
+    prove every leaf in stack_after(sheet, earlier) {
+      follows_its_lines(sheet, folds, moved(leaf, extent_after(sheet, earlier), fold))
+    } by {
+      prove follows_its_lines(sheet, earlier, leaf)
+      cases fold.edge
+    }
+  }
 }
 
 proof fn paper_is_not_stretched(sheet: Extent, folds: [Fold], axis: Axis, line: Int) {

@@ -1,6 +1,6 @@
 // Which page prints on each panel of the flat sheet, and which way up.
 import ./binding { Binding, Signature, is_held }
-import ./bundle { Leaf, Panel, is_within, line_of, shift_parity }
+import ./bundle { Leaf, Panel, flat_line, is_within, line_of, shift_parity }
 import ./geometry { Axis, Edge, Extent }
 
 // The back is always seen as it lies after the sheet is turned over from left to right.
@@ -236,11 +236,6 @@ pub spec fn marks_the_spine(layout: Layout, stack: [Leaf], spine: Edge) -> Bool 
         and layout.is_spine(edge.axis, flat_line(leaf.panel, edge)) == lies_at(spine, leaf, edge)
     }
   }
-}
-
-// The grid line of the flat sheet that runs along this edge of a panel.
-spec fn flat_line(panel: Panel, edge: Edge) -> Int {
-  (if edge.axis == :across { panel.column } else { panel.row }) + if edge.is_far { 1 } else { 0 }
 }
 
 // Whether this edge of the flat leaf lies along `spine`, in a bundle that's one leaf in size.

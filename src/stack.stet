@@ -3,8 +3,15 @@
 import ./bundle { Leaf, Lie, Panel, is_within }
 import ./geometry { Extent, Fold, extent_after }
 
+spec fn lies_flat(leaf: Leaf) -> Bool {
+  leaf.across == Lie { at: leaf.panel.column } and leaf.down == Lie { at: leaf.panel.row }
+}
+
 pub spec fn flat_row(columns: Int, row: Int) -> [Leaf] {
   require columns <= Int.max_value(), 0 <= row <= Int.max_value()
+  claim every leaf in result {
+    lies_flat(leaf) and 0 <= leaf.panel.column < columns and leaf.panel.row == row
+  }
 
   if columns <= 0 { return [] }
   column = columns - 1
@@ -14,6 +21,9 @@ pub spec fn flat_row(columns: Int, row: Int) -> [Leaf] {
 
 pub spec fn flat_stack(columns: Int, rows: Int) -> [Leaf] {
   require columns <= Int.max_value(), rows <= Int.max_value()
+  claim every leaf in result {
+    lies_flat(leaf) and 0 <= leaf.panel.column < columns and 0 <= leaf.panel.row < rows
+  }
 
   if rows <= 0 { [] } else { flat_stack(columns, rows - 1) + flat_row(columns, rows - 1) }
 }
@@ -49,6 +59,10 @@ pub spec fn moved(leaf: Leaf, extent: Extent, fold: Fold) -> Leaf {
 }
 
 pub spec fn folded_stack(stack: [Leaf], extent: Extent, fold: Fold) -> [Leaf] {
+  claim every after in result {
+    any leaf in stack { after == moved(leaf, extent, fold) }
+  }
+
   flap = stack.filter(leaf => is_in_flap(leaf, extent, fold)).reversed()
   rest = stack.filter(leaf => not is_in_flap(leaf, extent, fold))
   (if fold.way == :over { flap + rest } else { rest + flap }).map(leaf => moved(leaf, extent, fold))
