@@ -73,8 +73,29 @@ fn lay_out(sequences: [Sequence], plan: SheetPlan) -> Layout {
   impose(signature, plan.first_page)
 }
 
+spec fn can_all_be_bound(script: Script) -> Bool {
+  every plan in script.sheets { can_be_bound(script.sequences, plan) }
+}
+
+// No sheet is dropped, each has its own layout, and together they have each page once.
+spec fn is_book_of(layouts: [Layout], script: Script) -> Bool {
+  layouts.size == script.sheets.size
+    and (every index, layout in layouts {
+      is_layout_of(layout, script.sequences, script.sheets[index])
+    })
+    and has_each_page_once(layouts)
+}
+
 // Returns a layout for each sheet, or fails with a Refusal that has the problems of them all.
 pub fn evaluate(source: [Str]) -> List<Layout> {
+  claim succeeds == (parse(source) returns script and can_all_be_bound(script))
+  claim if succeeds { parse(source) returns script and is_book_of(result, script) }
+  claim if fails refusal {
+    if parse(source) returns script {
+      is_refusal_of(refusal.problems, script.sequences, script.sheets)
+    }
+  }
+
   parsed = parse(source) catch problem { fail Refusal { problems: [problem] } }
   lay_out_all(parsed)
 }
@@ -90,16 +111,8 @@ spec fn is_refusal_of(problems: [Problem], sequences: [Sequence], sheets: [Sheet
 }
 
 fn lay_out_all(parsed: Script) -> List<Layout> {
-  claim succeeds == every plan in parsed.sheets { can_be_bound(parsed.sequences, plan) }
-
-  claim if succeeds { has_each_page_once(result) }
-
-  // No sheet is dropped from a book that's accepted.
-  claim if succeeds { result.size == parsed.sheets.size }
-  claim if succeeds {
-    every index, layout in result { is_layout_of(layout, parsed.sequences, parsed.sheets[index]) }
-  }
-
+  claim succeeds == can_all_be_bound(parsed)
+  claim if succeeds { is_book_of(result, parsed) }
   claim if fails refusal {
     is_refusal_of(refusal.problems, parsed.sequences, parsed.sheets)
   }

@@ -14,6 +14,22 @@ data Options { script: cli.FileOrDash? }
 Options is cli.Cli { script as "SCRIPT" }
 
 fn main() -> u8 {
+  // The script that's run is the one that was read, and only its layouts are drawn.
+  claim before evaluate(source) {
+    any io.Reader.read_all(_) returned input { source == input.utf8_lossy().lines() }
+  }
+
+  claim before drawing.draw(drawn) { last evaluate returned layouts and identical(drawn, layouts) }
+
+  // Nothing is printed for a refused script, and an accepted one gets just its drawing.
+  claim never uses Stdout except [cli.read, cli.report, io.with_stdout]
+  claim before io.with_stdout(_) { evaluate returned _ }
+  claim if evaluate failed _ { result == 1 }
+  claim if evaluate returned _ { result == 0 or result == 3 }
+  claim if result == 0 {
+    not evaluate called or any drawing.draw(_) returned drawn { io.printed() == drawn.bytes }
+  }
+
   options = cli.read<Options>("impose") catch e { return cli.report(e) }
   file = options.script?.file()
   input = io.reader_or_stdin(file?.path()).read_all() catch e { return io.report(2, "impose: {e}") }

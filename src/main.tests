@@ -52,6 +52,32 @@ test "a mistake in a later sheet withholds the whole layout" with scenarios {
   })
 }
 
+test "every problem of every sheet is shown, in order" with scenarios {
+  with_tool(() => {
+    roll =
+      "fold right 1 over left\nfold right 1 over left\nfold left over right\nfold right over left"
+    script = "sheet 6 x 1\n{roll}\nspine left\n{folio}sheet 2 x 1\nspine left\n"
+    stderr = """
+      <stdin>:3: error: this fold prevents binding: 1 leaf would be loose
+          3 | fold right 1 over left
+        It puts the sheet's right edge in line with a crease that ends up at the spine (line 6).
+        Pages 3-4 would fall out.
+        With these folds, `spine right` would hold every leaf.
+      <stdin>:4: error: this fold prevents binding: 1 leaf would be loose
+          4 | fold left over right
+        It puts the sheet's left edge in line with a crease that ends up at the spine (line 6).
+        Pages 7-8 would fall out.
+        With these folds, `spine right` would hold every leaf.
+      <stdin>:11: error: the bundle is still 2 x 1 leaves
+         11 | spine left
+        Fold it down to the size of one leaf before picking its spine.
+      impose: the layout is withheld
+
+      """
+    expect run_command("", input: script) == CommandResult { exit_code: 1, stderr }
+  })
+}
+
 test "an empty script, a missing file and help" with scenarios {
   with_tool(() => {
     stderr = """
