@@ -80,7 +80,8 @@ pub fn fold_that_strands(sheet: Extent, folds: [Fold], cut_edge: Edge) -> Size? 
     invariant extent == extent_after(sheet, folds[..index])
     invariant edge_line == place_of(sheet, folds[..index], cut_edge.axis, sheet.line_at(cut_edge))
     invariant lists_creases(sheet, folds[..index], cut_edge.axis, creases)
-    invariant not creases.has(edge_line)
+
+    // No fold so far has stranded the edge.
     invariant index <= responsible_step(sheet, folds, cut_edge)
 
     prove folds[..index + 1] == folds[..index] + [fold]
@@ -94,7 +95,6 @@ pub fn fold_that_strands(sheet: Extent, folds: [Fold], cut_edge: Edge) -> Size? 
       if creases.has(edge_line) { return index }
     } else {
       proof crossing_fold_keeps_creases(sheet, folds[..index], fold, cut_edge.axis, creases)
-      prove not is_stranded(sheet, folds[..index + 1], cut_edge)
     }
 
     extent = extent.after(fold)

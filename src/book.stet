@@ -61,11 +61,9 @@ pub proof fn sheets_make_a_book(layouts: [Layout]) {
   if layouts.last() is some(last) {
     earlier = layouts[..layouts.size - 1]
     sheets_make_a_book(earlier)
+
+    // The last sheet's pages all come after those of the others, with no gap.
     prove last.first_page == page_count(earlier) + 1
-    prove page_count(earlier) >= 0
-    prove page_count(layouts) == page_count(earlier) + 2 * last.sheet.columns * last.sheet.rows
     prove prints_every_page(layouts)
-    prove prints_no_other_page(layouts)
-    prove repeats_no_page(layouts)
   }
 }

@@ -150,8 +150,6 @@ pub fn Bundle.flat(sheet: Extent) -> Bundle {
   var leaves = List<Leaf>()
   leaves.reserve(sheet.columns * sheet.rows)
   for row in 0..sheet.rows {
-    invariant leaves == flat_stack(sheet.columns, row)
-
     for column in 0..sheet.columns {
       invariant leaves == flat_stack(sheet.columns, row) + flat_row(column, row)
       invariant every panel: Panel {
@@ -227,6 +225,8 @@ pub fn Bundle.after_folds(sheet: Extent, folds: [Fold]) -> Bundle {
   var bundle = Bundle.flat(sheet)
   for index, fold in folds {
     invariant bundle.sheet == sheet and bundle.extent == extent_after(sheet, folds[..index])
+
+    // Each pass takes the same step as `stack_after` does.
     invariant bundle.leaves == stack_after(sheet, folds[..index])
 
     bundle = bundle.folded(fold)
@@ -247,9 +247,6 @@ proof fn shifts_with_the_rest(extent: Extent, fold: Fold, leaf: Leaf) {
   claim every axis: Axis {
     shift = if axis == fold.edge.axis { extent.line_after(fold, 0) } else { 0 }
     shift_parity(moved(leaf, extent, fold), axis) == (shift_parity(leaf, axis) + shift) % 2
-  } by {
-    cases fold.edge
-    cases axis
   }
 }
 

@@ -125,9 +125,8 @@ proof fn stays_stranded(sheet: Extent, folds: [Fold], cut_edge: Edge, count: Int
   decreases folds.size - count
 
   if count < folds.size {
-    prove folds[..count + 1] == folds[..count] + [folds[count]]
+    // The next fold keeps the crease, and moves it to the same place as the edge.
     creases_after_fold(sheet, folds[..count], folds[count], cut_edge.axis)
-    prove is_stranded(sheet, folds[..count + 1], cut_edge)
     stays_stranded(sheet, folds, cut_edge, count + 1)
   }
 }
@@ -151,7 +150,6 @@ proof fn leaves_follow_their_lines(sheet: Extent, folds: [Fold]) {
       follows_its_lines(sheet, folds, moved(leaf, extent_after(sheet, earlier), fold))
     } by {
       prove follows_its_lines(sheet, earlier, leaf)
-      cases fold.edge
     }
   }
 }
@@ -199,7 +197,6 @@ proof fn creases_after_fold(sheet: Extent, folds: [Fold], fold: Fold, axis: Axis
           and place_of(sheet, folds, axis, line) == extent_after(sheet, folds).crease(fold)))
   } by {
     paper_is_not_stretched(sheet, folds, axis, line - 1)
-    paper_is_not_stretched(sheet, folds, axis, line)
   }
 }
 
@@ -220,10 +217,6 @@ pub proof fn crossing_fold_keeps_creases(
 ) {
   require fold.edge.axis != axis, lists_creases(sheet, folds, axis, places)
   claim lists_creases(sheet, folds + [fold], axis, places)
-
-  prove every line in 0..sheet.along(axis) + 1 {
-    place_of(sheet, folds + [fold], axis, line) == place_of(sheet, folds, axis, line)
-  }
 }
 
 pub proof fn parallel_fold_adds_a_crease(

@@ -157,7 +157,4 @@ proof fn problems_add_up(
   claim is_refusal_of(earlier + added, sequences, sheets + [plan])
 
   prove covers_sheet(earlier + added, sequences, plan)
-  prove every sheet in sheets {
-    if covers_sheet(earlier, sequences, sheet) { covers_sheet(earlier + added, sequences, sheet) }
-  }
 }

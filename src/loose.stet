@@ -85,17 +85,10 @@ fn page_ranges(first_page: Int, leaf_indexes: [Int]) -> List<PageRange> {
   var ranges = List<PageRange>()
   sorted = leaf_indexes.sorted()
   for done, index in sorted {
-    invariant ranges.is_empty() == (done == 0)
     invariant every range in ranges { range.first <= range.last }
     invariant every i in 0..done {
       includes(ranges, first_page + 2 * sorted[i])
         and includes(ranges, first_page + 2 * sorted[i] + 1)
-    }
-
-    invariant every page: Int {
-      if includes(ranges, page) {
-        any i in 0..done { (page - first_page).floor_div(2) == sorted[i] }
-      }
     }
 
     page = first_page + 2 * index
@@ -175,7 +168,6 @@ fn find_stranded(plan: SheetPlan, folds: [Fold], bundle: Bundle) -> List<(Size?,
 
   var groups = List<(Size?, Stranded)>()
   for done, edge in Edge.all {
-    invariant every group in groups { is_sound(group, plan, folds, bundle.leaves) }
     invariant every index in 0..bundle.leaves.size {
       if cut_edge_of(bundle.leaves, plan.binding, index) is some(cut) and Int(cut) < done {
         any group in groups { group.1.leaf_indexes.has(index) }
@@ -274,12 +266,9 @@ pub fn explain_loose_leaves(
     is_held(stack, plan.binding.spine, leaf) or not groups.is_empty()
   } by {
     prove leaf_in_book(stack, plan.binding, leaf_index(plan.binding, stack.size, depth)) == leaf
-    prove is_held(stack, plan.binding.spine, leaf)
-      or blame_for_leaf(plan, folds, stack, leaf_index(plan.binding, stack.size, depth)) is not none
   }
 
   prove if not groups.is_empty() { not holds_every_leaf(stack, plan.binding.spine) } by {
-    prove is_sound(groups[0], plan, folds, stack)
     prove blame_for_leaf(plan, folds, stack, groups[0].1.leaf_indexes[0]) is not none
   }
 
