@@ -58,3 +58,18 @@ awk 'BEGIN {
 }' > deep.fold
 expect_exit 0 "$PROGRAM" deep.fold
 expect_text out 'pages 1-4'
+
+# A fold that's flagged at the bottom of them is traced through every use.
+awk '/^sheet/ { $0 = "sheet 3 x 1\nfold right 1 over left" } { print }' deep.fold > deep-loose.fold
+expect_exit 1 "$PROGRAM" deep-loose.fold
+expect_text err 'deep-loose.fold:2: error: this fold prevents binding: 1 leaf would be loose'
+[ "$(grep -c 'which is used here' err)" = 200001 ]
+
+# A book of 20,000 sheets has each of its pages once.
+awk 'BEGIN {
+  print "define quarto\nfold top under bottom\nfold left under right\nend"
+  for (i = 0; i < 20000; i++) print "sheet 2 x 2\ndo quarto\nspine left"
+}' > long.fold
+expect_exit 0 "$PROGRAM" long.fold
+grep '^│' out | LC_ALL=C tr -cs '0-9' '\n' | grep . | sort -n > pages
+seq 160000 | cmp - pages
