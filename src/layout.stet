@@ -1,5 +1,5 @@
 // Which page prints on each panel of the flat sheet, and which way up.
-import ./binding { Binding, Signature, is_held }
+import ./binding { Binding, Signature, cut_edge_at_spine, is_held }
 import ./bundle { Leaf, Panel, flat_line, is_within, line_of, shift_parity }
 import ./geometry { Axis, Edge, Extent }
 
@@ -159,7 +159,13 @@ pub fn impose(signature: Signature, first_page: Int) -> Layout {
 
   claim marks_the_spine(result, signature.bundle.leaves, signature.binding.spine)
 
+  // The same lines are marked when they're counted from the right, so they serve for the back too.
+  claim every line in 0..result.sheet.columns + 1 {
+    result.is_spine(:across, line) == result.is_spine(:across, result.sheet.columns - line)
+  }
+
   proof odd_lines_are_at_the_spine(signature)
+  proof leaves_come_in_pairs(signature)
   leaves = print_leaves(signature, first_page)
   Layout {
     sheet: signature.bundle.sheet,
@@ -266,6 +272,21 @@ proof fn odd_lines_are_at_the_spine(signature: Signature) {
     prove every leaf in stack {
       shift_parity(leaf, spine.axis) == shift_parity(corner, spine.axis)
     }
+  }
+}
+
+// The leaf in the far corner is held too, so the sheet's far edge is an even line.
+proof fn leaves_come_in_pairs(signature: Signature) {
+  claim signature.bundle.sheet.along(signature.binding.spine.axis) % 2 == 0
+
+  odd_lines_are_at_the_spine(signature)
+  stack = signature.bundle.leaves
+  spine = signature.binding.spine
+  far = Panel { column: signature.bundle.sheet.columns - 1, row: signature.bundle.sheet.rows - 1 }
+  prove stack.count(leaf => leaf.panel == far) == 1
+  if stack.first_where(leaf => leaf.panel == far) is some(corner) {
+    prove cut_edge_at_spine(signature.bundle, spine, corner) is none
+    prove not lies_at(spine, corner, if spine.axis == :across { :right } else { :bottom })
   }
 }
 
