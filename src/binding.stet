@@ -79,6 +79,8 @@ pub fn fold_that_strands(sheet: Extent, folds: [Fold], cut_edge: Edge) -> Size? 
   for index, fold in folds {
     invariant extent == extent_after(sheet, folds[..index])
     invariant edge_line == place_of(sheet, folds[..index], cut_edge.axis, sheet.line_at(cut_edge))
+
+    // `creases` has just the places where the paper really doubles back.
     invariant lists_creases(sheet, folds[..index], cut_edge.axis, creases)
 
     // No fold so far has stranded the edge.

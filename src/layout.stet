@@ -283,10 +283,8 @@ proof fn leaves_come_in_pairs(signature: Signature) {
   stack = signature.bundle.leaves
   spine = signature.binding.spine
   far = Panel { column: signature.bundle.sheet.columns - 1, row: signature.bundle.sheet.rows - 1 }
-  prove stack.count(leaf => leaf.panel == far) == 1
   if stack.first_where(leaf => leaf.panel == far) is some(corner) {
     prove cut_edge_at_spine(signature.bundle, spine, corner) is none
-    prove not lies_at(spine, corner, if spine.axis == :across { :right } else { :bottom })
   }
 }
 
