@@ -39,6 +39,15 @@ test "a byte-order mark, CR LF and a comment in Latin-1 are accepted" with scena
   })
 }
 
+test "a comment that ends with CR doesn't hide the sheet after it" with scenarios {
+  with_tool(() => {
+    insert = "# The insert\n{folio}".replace("\n", "\r")
+    run = run_command("", input: "{folio}{insert}")
+    expect run.exit_code == 0
+    expect run.stdout.contains("Sheet 2: 2 x 1 leaves, pages 5-8")
+  })
+}
+
 test "a mistake in a later sheet withholds the whole layout" with scenarios {
   with_tool(() => {
     write_file("book.fold", "{folio}sheet 2 x 1\nfold top over bottom\nspine left\n")
