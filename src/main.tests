@@ -48,6 +48,41 @@ test "a comment that ends with CR doesn't hide the sheet after it" with scenario
   })
 }
 
+table Ending | text: Str {
+  lf         | "\n"
+  cr_lf      | "\r\n"
+  cr         | "\r"
+}
+
+// How one line of a script is saved.
+data LineStyle { has_comment: Bool, ending: Ending }
+
+// The last style is used for the rest of the lines.
+type LineStyles = List<LineStyle> where it.size > 0
+
+fn restyle(script: Str, styles: LineStyles) -> Text {
+  var text = ""
+  for index, line in script.lines() {
+    style = styles[min(index, styles.size - 1)]
+    text.add("{line}{if style.has_comment { "# a note" } else { " " }}{style.ending.text}")
+  }
+
+  text
+}
+
+test "a script means the same however its lines are saved" (styles: LineStyles) with scenarios {
+  with_tool(() => {
+    book = "{folio}\n# The insert\n{folio}"
+    layouts = run_command("", input: book).stdout
+    expect layouts.contains("Sheet 2: 2 x 1 leaves, pages 5-8")
+    expect run_command("", input: restyle(book, styles)) == CommandResult { stdout: layouts }
+
+    refused = run_command("", input: restyle("{book}sheet 1 x 1\nspine left", styles))
+    expect refused.exit_code == 1
+    expect refused.stderr.starts_with("<stdin>:10: error: the bundle has no fold at its left edge")
+  })
+}
+
 test "a mistake in a later sheet withholds the whole layout" with scenarios {
   with_tool(() => {
     write_file("book.fold", "{folio}sheet 2 x 1\nfold top over bottom\nspine left\n")
