@@ -6,6 +6,7 @@ import cli
 import io
 import ./drawing
 import ./evaluate { evaluate }
+import ./script { decode }
 
 // Runs a folding script, and shows where and which way up each page prints. With no SCRIPT, or
 // with -, it reads standard input.
@@ -16,7 +17,7 @@ Options is cli.Cli { script as "SCRIPT" }
 fn main() -> u8 {
   // The script that's run is the one that was read, and only its layouts are drawn.
   claim before evaluate(source) {
-    any io.Reader.read_all(_) returned input { source == input.utf8_lossy().lines() }
+    any io.Reader.read_all(_) returned input { source == decode(input).lines() }
   }
 
   claim before drawing.draw(drawn) { last evaluate returned layouts and identical(drawn, layouts) }
@@ -34,8 +35,7 @@ fn main() -> u8 {
   file = options.script?.file()
   input = io.reader_or_stdin(file?.path()).read_all() catch e { return io.report(2, "impose: {e}") }
 
-  // Only a comment can hold anything but ASCII, so its encoding doesn't matter.
-  text = input.utf8_lossy()
+  text = decode(input)
   source = text.lines()
   layouts = evaluate(source) catch refusal {
     for problem in refusal.problems {
