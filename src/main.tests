@@ -48,6 +48,13 @@ test "a comment that ends with CR doesn't hide the sheet after it" with scenario
   })
 }
 
+test "two scripts that each have a byte-order mark can be joined" with scenarios {
+  with_tool(() => {
+    expect run_command("", input: "\u{feff}{folio}".repeat(2))
+      == CommandResult { stdout: run_command("", input: folio.repeat(2)).stdout }
+  })
+}
+
 table Ending | text: Str {
   lf         | "\n"
   cr_lf      | "\r\n"
