@@ -61,8 +61,8 @@ table Ending | text: Str {
   cr         | "\r"
 }
 
-// How one line of a script is saved.
-data LineStyle { has_comment: Bool, ending: Ending }
+// How one line of a script is saved. Any line could be the first of a file that was joined on.
+data LineStyle { has_byte_order_mark: Bool, has_comment: Bool, ending: Ending }
 
 // The last style is used for the rest of the lines.
 type LineStyles = List<LineStyle> where it.size > 0
@@ -71,6 +71,7 @@ fn restyle(script: Str, styles: LineStyles) -> Text {
   var text = ""
   for index, line in script.lines() {
     style = styles[min(index, styles.size - 1)]
+    if style.has_byte_order_mark { text.add("\u{feff}") }
     text.add("{line}{if style.has_comment { "# a note" } else { " " }}{style.ending.text}")
   }
 
