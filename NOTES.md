@@ -29,7 +29,8 @@
   its first impossible fold, or else each step that's responsible for a loose leaf.
 - When another spine would hold every leaf, the error names it. The fold is still what's flagged, as
   long as the chosen spine has one.
-- A line ends with LF, CR LF or CR, and a script may mix them.
+- A line ends with LF, CR LF or CR, and a script may mix them. Byte-order marks are ignored, so
+  scripts can be joined into one book.
 - Keywords are in lower case, and names are case-sensitive. `sheet 4x2` needs no spaces.
 - A sequence may be defined anywhere outside another, and lasts to the end of the script. It can't
   be empty, be defined twice or use itself.

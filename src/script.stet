@@ -254,8 +254,11 @@ fn Parser.read_statement(edit self, line: Int, keyword: Str, words: [Str]) {
 }
 
 // The text of a saved script, with LF wherever an editor would show the end of a line. Only a
-// comment can hold anything but ASCII, so its encoding doesn't matter.
-pub fn decode(input: [u8]) -> Text { input.utf8_lossy().replace("\r\n", "\n").replace("\r", "\n") }
+// comment can hold anything but ASCII, so its encoding doesn't matter. Byte-order marks are dropped
+// everywhere, since each of several files that were joined may have one.
+pub fn decode(input: [u8]) -> Text {
+  input.utf8_lossy().replace("\r\n", "\n").replace("\r", "\n").replace("\u{feff}", "")
+}
 
 // Fails with the first Problem.
 pub fn parse(source: [Str]) -> Script {
