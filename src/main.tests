@@ -91,6 +91,20 @@ test "a script means the same however its lines are saved" (styles: LineStyles) 
   })
 }
 
+test "a no-break space is pointed out" with scenarios {
+  with_tool(() => {
+    stderr = """
+      <stdin>:2: error: write a fold as in `fold left over right` or `fold top 1 under bottom`
+          2 | fold left\u{a0}over right
+        Character 10 of this line is U+00A0, and only a comment can have anything but ASCII.
+      impose: the layout is withheld
+
+      """
+    expect run_command("", input: "sheet 2 x 1\nfold left\u{a0}over right\nspine left\n")
+      == CommandResult { exit_code: 1, stderr }
+  })
+}
+
 test "a mistake in a later sheet withholds the whole layout" with scenarios {
   with_tool(() => {
     write_file("book.fold", "{folio}sheet 2 x 1\nfold top over bottom\nspine left\n")
