@@ -87,3 +87,34 @@ test "a sequence is used after its definition, and on a sheet" {
     == "4: there's no sheet to fold: folds go between `sheet` and `spine`"
   expect mistake("sheet 2x1; {half}; end; do half; spine left") == "none"
 }
+
+const every_statement = """
+  define half
+    fold left 1 over right
+  end
+  sheet 2 x 1
+  do half
+  spine left head top
+  """
+
+test "whatever isn't ASCII is named and placed, unless it's in a comment" (drawn: Char, at: u8) {
+  odd = if drawn.utf8_size() > 1 { drawn } else { '\u{200b}' }
+  var lines = every_statement.lines().map(line => "{line}")
+  index = each(0..6)
+  statement = copy lines[index]
+  column = at % (statement.size + 1)
+
+  lines[index] = "{statement}#{odd}"
+  expect parse(lines.join("\n").lines()) == parse(every_statement.lines())
+
+  // This comment keeps a byte-order mark from being the first thing in the script.
+  lines[index] = "{statement[..column]}{odd}{statement[column..]}"
+  _ = parse("# A note\n{lines.join("\n")}".lines()) catch problem {
+    code = Int(odd).hex(4).upper_ascii()
+    expect problem.line == index + 2
+    expect problem.notes().any(note => note.contains("{column + 1} of this line is U+{code},"))
+    return
+  }
+
+  panic("the script was accepted")
+}
