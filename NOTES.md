@@ -31,6 +31,8 @@
   long as the chosen spine has one.
 - A line ends with LF, CR LF or CR, and a script may mix them. Byte-order marks are ignored, so
   scripts can be joined into one book.
+- Only a comment can have anything but ASCII. Elsewhere, the error gives the character's place and
+  code, since it may not be visible.
 - Keywords are in lower case, and names are case-sensitive. `sheet 4x2` needs no spaces.
 - A sequence may be defined anywhere outside another, and lasts to the end of the script. It can't
   be empty, be defined twice or use itself.

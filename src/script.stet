@@ -260,6 +260,15 @@ pub fn decode(input: [u8]) -> Text {
   input.utf8_lossy().replace("\r\n", "\n").replace("\r", "\n").replace("\u{feff}", "")
 }
 
+// A statement can look right and still have a character that doesn't show, such as a no-break
+// space.
+fn point_out_non_ascii(statement: Str) -> Text? {
+  characters = statement.char_list()
+  index = try characters.find_where(character => character.utf8_size() > 1)
+  code = Int(characters[index]).hex(4).upper_ascii()
+  "Character {index + 1} of this line is U+{code}, and only a comment can have anything but ASCII."
+}
+
 // Fails with the first Problem.
 pub fn parse(source: [Str]) -> Script {
   claim if succeeds { not result.sheets.is_empty() }
@@ -267,10 +276,11 @@ pub fn parse(source: [Str]) -> Script {
   var parser = Parser {}
   for index, text in source {
     line = index + 1
-    words = text.cut('#').0.words().list()
+    statement = text.cut('#').0
+    words = statement.words().list()
     [keyword, ..] = words else continue
     parser.read_statement(line, keyword, words[1..]) catch mistake {
-      fail Problem { line, message: mistake.message }
+      fail Problem { line, message: mistake.message, cause: point_out_non_ascii(statement) }
     }
   }
 
