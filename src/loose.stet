@@ -85,7 +85,6 @@ fn page_ranges(first_page: Int, leaf_indexes: [Int]) -> List<PageRange> {
   var ranges = List<PageRange>()
   sorted = leaf_indexes.sorted()
   for done, index in sorted {
-    invariant every range in ranges { range.first <= range.last }
     invariant every i in 0..done {
       includes(ranges, first_page + 2 * sorted[i])
         and includes(ranges, first_page + 2 * sorted[i] + 1)

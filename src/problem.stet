@@ -3,8 +3,9 @@
 // A line that runs a named sequence.
 pub data Use { line: Int, name: Text }
 
-// The pages from `first` to `last`, including both.
-pub data PageRange { first: Int, last: Int }
+// The pages from `first` to `last`, including both. The claims about a refusal rely on there being
+// at least one, since a problem with an empty range could blame any step.
+pub data PageRange { first: Int, last: Int } where first <= last
 
 pub spec fn includes(ranges: [PageRange], page: Int) -> Bool {
   any range in ranges { range.first <= page <= range.last }
