@@ -22,11 +22,18 @@ fn main() -> u8 {
 
   claim before drawing.draw(drawn) { last evaluate returned layouts and identical(drawn, layouts) }
 
+  // No script is passed over, and the layouts of an accepted one are printed if they can be.
+  claim evaluate called
+    or cli.read failed _
+    or (result == 2 and (io.reader_or_stdin failed _ or io.Reader.read_all failed _))
+  claim if evaluate returned _ {
+    result == if io.with_stdout failed _ { 3 } else { 0 }
+  }
+
   // Nothing is printed for a refused script, and an accepted one gets just its drawing.
   claim never uses Stdout except [cli.read, cli.report, io.with_stdout]
   claim before io.with_stdout(_) { evaluate returned _ }
   claim if evaluate failed _ { result == 1 }
-  claim if evaluate returned _ { result == 0 or result == 3 }
   claim if result == 0 {
     not evaluate called or any drawing.draw(_) returned drawn { io.printed() == drawn.bytes }
   }
