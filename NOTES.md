@@ -4,12 +4,17 @@
 - **Must the folds at the spine nest?** The spec binds "along one fold", but only refuses a leaf
   that isn't held by "a fold at the spine". Some foldings hold every leaf, yet leave pairs of leaves
   side by side, where one line of stitches would miss some. These get their layout, with a note that
-  names each spread to sew through.
+  names each spread to sew through. The exit code is 0, so a workflow that doesn't read the note
+  would send them to the press. The alternative is to refuse them.
 - **Which step is responsible for a loose leaf?** Several folds and the choice of spine all play a
   part. The one that's flagged is the first fold that lines the leaf's cut edge up with a crease,
   since no later fold can part them. If the spine has no fold at all, the `spine` step is flagged.
+  So examples/octavo.fold with `spine right` has a fold flagged, though the slip is in its spine. The
+  alternative is to flag the `spine` step whenever another spine would hold every leaf.
 - **Which way does the book open?** Always as an English book does, with the spine on the reader's
   left. So a spine at the top of the bundle gives pages that print sideways, and not a calendar.
+- **Should a sheet's size have a limit?** The spec gives none, so a script of 50 lines can use up all
+  memory, or run for minutes. That would matter if scripts came from strangers.
 
 ## Rules that must always hold
 1. A sheet that I print from the output reads upright and in order once I've folded and trimmed it.
