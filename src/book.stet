@@ -44,18 +44,18 @@ spec fn repeats_no_page(layouts: [Layout]) -> Bool {
 pub proof fn sheets_make_a_book(layouts: [Layout]) {
   require every layout in layouts { has_no_stray_page(layout) and has_no_missing_page(layout) }
   require every index, layout in layouts {
-    layout.first_page
+    layout.paging.first_page
       == if index == 0 {
         1
       } else {
         before = layouts[index - 1]
-        before.first_page + 2 * before.sheet.columns * before.sheet.rows
+        before.paging.first_page + 2 * before.sheet.columns * before.sheet.rows
       }
   }
 
   claim has_each_page_once(layouts)
   claim if layouts.last() is some(last) {
-    last.first_page + 2 * last.sheet.columns * last.sheet.rows == page_count(layouts) + 1
+    last.paging.first_page + 2 * last.sheet.columns * last.sheet.rows == page_count(layouts) + 1
   }
 
   if layouts.last() is some(last) {
@@ -63,7 +63,7 @@ pub proof fn sheets_make_a_book(layouts: [Layout]) {
     sheets_make_a_book(earlier)
 
     // The last sheet's pages all come after those of the others, with no gap.
-    prove last.first_page == page_count(earlier) + 1
+    prove last.paging.first_page == page_count(earlier) + 1
     prove prints_every_page(layouts)
   }
 }

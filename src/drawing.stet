@@ -33,7 +33,7 @@ fn add_rule(edit out: Text, layout: Layout, rule: Rule, cell_width: Int) {
 }
 
 fn add_side(edit out: Text, layout: Layout, side: Side) {
-  digits = "{layout.last_page()}".size
+  digits = "{layout.paging.last_page()}".size
   cell_width = digits + 4  // There's an arrow and three spaces too.
 
   for row in 0..layout.sheet.rows {
@@ -64,7 +64,7 @@ pub fn draw(layouts: [Layout]) -> Text {
   var out = ""
   for index, layout in layouts {
     out.add("Sheet {index + 1}: {layout.sheet.columns} x {layout.sheet.rows} leaves, ")
-    out.add("pages {layout.first_page}-{layout.last_page()}\n")
+    out.add("pages {layout.paging.first_page}-{layout.paging.last_page()}\n")
     out.add("\nFront\n")
     add_side(edit out, layout, :front)
     out.add("\nBack (turn the sheet over from left to right)\n")

@@ -2,13 +2,15 @@ import ./binding { Binding, bind }
 import ./bundle { Bundle }
 import ./geometry { Extent, Fold }
 import ./layout { impose }
+import ./paging { Paging }
 
 // Folds a sheet of 2 x 2 twice, and binds it on the second fold.
 fn quarto(first: Edge, spine: Edge, first_page: Int) -> Layout {
   folded = Bundle.flat(Extent { columns: 2, rows: 2 })
     .folded(Fold { edge: first, way: :under, flap: 1 })
     .folded(Fold { edge: spine, way: :under, flap: 1 })
-  impose(bind(folded, Binding { spine, head: first }) else panic("a quarto binds"), first_page)
+  signature = bind(folded, Binding { spine, head: first }) else panic("a quarto binds")
+  impose(signature, Paging { first_page, leaf_count: 4 })
 }
 
 test "each sheet is drawn from both sides, with its spine and its numbers lined up" {

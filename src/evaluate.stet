@@ -29,7 +29,7 @@ spec fn can_be_bound(sequences: [Sequence], plan: SheetPlan) -> Bool {
 spec fn is_layout_of(layout: Layout, sequences: [Sequence], plan: SheetPlan) -> Bool {
   stack = scripted_stack(sequences, plan)
   layout.sheet == plan.sheet
-    and layout.first_page == plan.first_page
+    and layout.paging == plan.paging
     and reads_in_order(layout, stack, plan.binding)
     and has_no_stray_page(layout)
     and has_no_missing_page(layout)
@@ -70,7 +70,7 @@ fn lay_out(sequences: [Sequence], plan: SheetPlan) -> Layout {
   folded = Bundle.after_folds(plan.sheet, folds)
   signature = bind(folded, plan.binding)
     else fail Refusal { problems: explain_loose_leaves(sequences, plan, folds, folded) }
-  impose(signature, plan.first_page)
+  impose(signature, plan.paging)
 }
 
 spec fn can_all_be_bound(script: Script) -> Bool {

@@ -30,7 +30,8 @@ test "a sheet that isn't folded enough is refused, without being built" {
 test "page numbers carry on from one sheet to the next" {
   folio = "fold left under right\nspine left"
   layouts = evaluate("sheet 2x2\nfold top over bottom\n{folio}\nsheet 2x1\n{folio}".lines())
-  expect layouts.map(layout => (layout.first_page, layout.last_page())) == [(1, 8), (9, 12)]
+  expect layouts.map(layout => (layout.paging.first_page, layout.paging.last_page()))
+    == [(1, 8), (9, 12)]
 }
 
 test "every sheet's problem is reported" {

@@ -2,6 +2,7 @@
 import ./binding { Binding, Signature, cut_edge_at_spine, is_held }
 import ./bundle { Leaf, Panel, flat_line, is_within, line_of, shift_parity }
 import ./geometry { Axis, Edge, Extent }
+import ./paging { Paging, book_page, leaf_with }
 
 // The back is always seen as it lies after the sheet is turned over from left to right.
 pub type Side = front | back
@@ -18,7 +19,7 @@ pub data Spot { side: Side, column: Int, row: Int }
 // one if all the folds at the spine nest.
 pub type Layout {
   pub readonly sheet: Extent,
-  pub readonly first_page: Int,
+  pub readonly paging: Paging,
   pub readonly centers: List<Int>,
   spine_axis: Axis,
   leaves: Map<Panel, PrintedLeaf>,
@@ -36,8 +37,6 @@ pub fn Layout.page_at(self, spot: Spot) -> Page {
   leaf = @leaves.get(Panel { column, row: spot.row }) else panic("every panel has its pages")
   if spot.side == :front { leaf.front } else { leaf.back }
 }
-
-pub fn Layout.last_page(self) -> Int { @first_page + (2 * @sheet.columns * @sheet.rows - 1) }
 
 // Whether a grid line of the flat sheet ends up at the spine, which `impose` proves.
 pub fn Layout.is_spine(self, axis: Axis, line: Int) -> Bool {
@@ -65,11 +64,12 @@ fn print_leaf(leaf: Leaf, binding: Binding, first_page: Int) -> PrintedLeaf {
   }
 }
 
-fn print_leaves(signature: Signature, first_page: Int) -> Map<Panel, PrintedLeaf> {
+fn print_leaves(signature: Signature, paging: Paging) -> Map<Panel, PrintedLeaf> {
+  require paging.leaf_count == signature.bundle.leaves.size
   claim every depth, leaf in signature.bundle.leaves {
     result.get(leaf.panel) is some(printed)
       and reads_right(
-        signature.binding, signature.bundle.leaves.size, first_page, depth, leaf, printed.front,
+        signature.binding, signature.bundle.leaves.size, paging, depth, leaf, printed.front,
         printed.back,
       )
   }
@@ -79,8 +79,8 @@ fn print_leaves(signature: Signature, first_page: Int) -> Map<Panel, PrintedLeaf
   }
 
   claim every _, printed in result {
-    0 <= printed.front.number - first_page < 2 * signature.bundle.leaves.size
-      and 0 <= printed.back.number - first_page < 2 * signature.bundle.leaves.size
+    leaf_with(paging, printed.front.number) is not none
+      and leaf_with(paging, printed.back.number) is not none
       and printed.front.number != printed.back.number
   }
 
@@ -96,7 +96,7 @@ fn print_leaves(signature: Signature, first_page: Int) -> Map<Panel, PrintedLeaf
         and reads_right(
           signature.binding,
           stack.size,
-          first_page,
+          paging,
           d,
           stack[d],
           printed.front,
@@ -107,9 +107,10 @@ fn print_leaves(signature: Signature, first_page: Int) -> Map<Panel, PrintedLeaf
     // The pages that are taken so far all lie to one side of this leaf's.
     invariant every _, printed in leaves {
       if opens_from_top(signature.binding) {
-        max(printed.front.number, printed.back.number) < first_page + 2 * depth
+        max(printed.front.number, printed.back.number) < book_page(paging, 2 * depth)
       } else {
-        min(printed.front.number, printed.back.number) >= first_page + 2 * (stack.size - depth)
+        min(printed.front.number, printed.back.number)
+          >= book_page(paging, 2 * (stack.size - depth))
       }
     }
 
@@ -118,7 +119,7 @@ fn print_leaves(signature: Signature, first_page: Int) -> Map<Panel, PrintedLeaf
     }
 
     index = leaf_index(signature.binding, stack.size, depth)
-    leaves[leaf.panel] = print_leaf(leaf, signature.binding, first_page + 2 * index)
+    leaves[leaf.panel] = print_leaf(leaf, signature.binding, paging.page_of(index))
   }
 
   leaves
@@ -131,7 +132,7 @@ spec fn share_no_page(a: PrintedLeaf, b: PrintedLeaf) -> Bool {
     and a.back.number != b.back.number
 }
 
-fn find_centers(signature: Signature, first_page: Int) -> List<Int> {
+fn find_centers(signature: Signature, paging: Paging) -> List<Int> {
   stack = signature.bundle.leaves
   var centers = List<Int>()
   for depth in 1..stack.size {
@@ -141,16 +142,16 @@ fn find_centers(signature: Signature, first_page: Int) -> List<Int> {
         leaf_index(signature.binding, stack.size, depth - 1),
         leaf_index(signature.binding, stack.size, depth),
       )
-      centers.push(first_page + 2 * index + 1)
+      centers.push(paging.page_of(index) + 1)
     }
   }
 
   centers.sorted()
 }
 
-// Numbers the pages from `first_page`.
-pub fn impose(signature: Signature, first_page: Int) -> Layout {
-  claim result.sheet == signature.bundle.sheet and result.first_page == first_page
+pub fn impose(signature: Signature, paging: Paging) -> Layout {
+  require paging.leaf_count == signature.bundle.leaves.size
+  claim result.sheet == signature.bundle.sheet and result.paging == paging
   claim reads_in_order(result, signature.bundle.leaves, signature.binding)
   claim has_no_stray_page(result)
   claim has_no_missing_page(result) by {
@@ -166,11 +167,11 @@ pub fn impose(signature: Signature, first_page: Int) -> Layout {
 
   proof odd_lines_are_at_the_spine(signature)
   proof leaves_come_in_pairs(signature)
-  leaves = print_leaves(signature, first_page)
+  leaves = print_leaves(signature, paging)
   Layout {
     sheet: signature.bundle.sheet,
-    first_page,
-    centers: find_centers(signature, first_page),
+    paging,
+    centers: find_centers(signature, paging),
     spine_axis: signature.binding.spine.axis,
     leaves,
   }
@@ -184,7 +185,7 @@ pub spec fn reads_in_order(layout: Layout, stack: [Leaf], binding: Binding) -> B
       and reads_right(
         binding,
         stack.size,
-        layout.first_page,
+        layout.paging,
         depth,
         leaf,
         layout.page_at(Spot { side: :front, column, row }),
@@ -202,7 +203,7 @@ pub spec fn number_at(layout: Layout, spot: Spot) -> Int? {
 pub spec fn has_no_stray_page(layout: Layout) -> Bool {
   every spot: Spot {
     if number_at(layout, spot) is some(number) {
-      0 <= number - layout.first_page < 2 * layout.sheet.columns * layout.sheet.rows
+      leaf_with(layout.paging, number) is not none
         and every other: Spot { other == spot or number_at(layout, other) != number }
     }
   }
@@ -210,21 +211,23 @@ pub spec fn has_no_stray_page(layout: Layout) -> Bool {
 
 // Each of the sheet's own pages is printed somewhere on it.
 pub spec fn has_no_missing_page(layout: Layout) -> Bool {
-  every page in layout.first_page
-      ..layout.first_page + 2 * layout.sheet.columns * layout.sheet.rows {
-    any spot: Spot { number_at(layout, spot) is some(number) and number == page }
+  every page: Int {
+    if leaf_with(layout.paging, page) is not none { prints(layout, page) }
   }
 }
 
+pub spec fn prints(layout: Layout, page: Int) -> Bool {
+  any spot: Spot { number_at(layout, spot) is some(number) and number == page }
+}
+
 proof fn reading_finds_every_page(layout: Layout, stack: [Leaf], binding: Binding) {
-  require reads_in_order(layout, stack, binding),
-    stack.size == layout.sheet.columns * layout.sheet.rows
+  require reads_in_order(layout, stack, binding), stack.size == layout.paging.leaf_count
   claim has_no_missing_page(layout)
 
-  prove every page in layout.first_page..layout.first_page + 2 * stack.size {
-    any spot: Spot { number_at(layout, spot) is some(number) and number == page }
+  prove every page: Int {
+    if leaf_with(layout.paging, page) is not none { prints(layout, page) }
   } by {
-    index = (page - layout.first_page) / 2
+    index = leaf_with(layout.paging, page) else 0
     depth = if opens_from_top(binding) { index } else { stack.size - 1 - index }
     Panel { column, row } = stack[depth].panel
     prove is_within(layout.sheet, column, row)
@@ -338,14 +341,14 @@ pub spec fn leaf_in_book(stack: [Leaf], binding: Binding, index: Int) -> Leaf? {
 spec fn reads_right(
   binding: Binding,
   leaf_count: Int,
-  first_page: Int,
+  paging: Paging,
   depth: Int,
   leaf: Leaf,
   front: Page,
   back: Page,
 ) -> Bool {
-  front.number == first_page + pages_before(binding, leaf_count, depth, leaf, :front)
-    and back.number == first_page + pages_before(binding, leaf_count, depth, leaf, :back)
+  front.number == book_page(paging, pages_before(binding, leaf_count, depth, leaf, :front))
+    and back.number == book_page(paging, pages_before(binding, leaf_count, depth, leaf, :back))
     and is_upright(front, :front, leaf, binding.head)
     and is_upright(back, :back, leaf, binding.head)
 }

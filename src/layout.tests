@@ -4,10 +4,18 @@ import ./geometry { Fold }
 
 fn under(edge: Edge, flap: Int) -> Fold { Fold { edge, way: :under, flap } }
 
-fn lay_out(sheet: Extent, folds: [Fold], spine: Edge, head: Edge, first_page: Int = 1) -> Layout {
+fn lay_out(
+  sheet: Extent,
+  folds: [Fold],
+  spine: Edge,
+  head: Edge,
+  first_page: Int = 1,
+  pages_inside: Size = 0,
+) -> Layout {
   var folded = Bundle.flat(sheet)
   for fold in folds { folded = folded.folded(fold) }
-  impose(bind(folded, Binding { spine, head }) else panic("the test's folds bind"), first_page)
+  signature = bind(folded, Binding { spine, head }) else panic("the test's folds bind")
+  impose(signature, Paging { first_page, leaf_count: folded.leaves.size, pages_inside })
 }
 
 // One side, with a slash between its rows.
@@ -32,6 +40,13 @@ test "an octavo has the traditional outer and inner formes" {
   octavo = lay_out(Extent { columns: 4, rows: 2 }, folds, :left, :top)
   expect describe(octavo, :front) == "5v 12v 9v 8v / 4^ 13^ 16^ 1^"
   expect describe(octavo, :back) == "7v 10v 11v 6v / 2^ 15^ 14^ 3^"
+}
+
+test "an octavo's second half skips the pages that are inside it" {
+  folds = [under(:left, 2), under(:top, 1), under(:left, 1)]
+  octavo = lay_out(Extent { columns: 4, rows: 2 }, folds, :left, :top, pages_inside: 12)
+  expect describe(octavo, :front) == "5v 24v 21v 8v / 4^ 25^ 28^ 1^"
+  expect describe(octavo, :back) == "7v 22v 23v 6v / 2^ 27^ 26^ 3^"
 }
 
 test "a spine at the top gives pages that print sideways" {

@@ -5,6 +5,7 @@ import ./creases { responsible_step }
 import ./folding { flags_step }
 import ./geometry { Edge, Fold, can_fold, one_leaf }
 import ./layout { leaf_in_book, leaf_index }
+import ./paging { Paging, leaf_with }
 import ./problem { PageRange, Problem, includes }
 import ./script { Sequence, SheetPlan, can_run }
 import ./walk { locate_fold, written_out }
@@ -21,6 +22,10 @@ spec fn blame_for_leaf(plan: SheetPlan, folds: [Fold], stack: [Leaf], index: Int
   responsible_step(plan.sheet, folds, try cut_edge_of(stack, plan.binding, index))
 }
 
+spec fn blame_for_page(plan: SheetPlan, folds: [Fold], stack: [Leaf], page: Int) -> Int? {
+  blame_for_leaf(plan, folds, stack, try leaf_with(plan.paging, page))
+}
+
 // Whether this page would fall out, and the problem flags the step that's responsible.
 spec fn accounts_for(
   problem: Problem,
@@ -30,7 +35,7 @@ spec fn accounts_for(
   stack: [Leaf],
   page: Int,
 ) -> Bool {
-  blame_for_leaf(plan, folds, stack, (page - plan.first_page).floor_div(2)) is some(step)
+  blame_for_page(plan, folds, stack, page) is some(step)
     and flags_step(problem, sequences, plan, step)
 }
 
@@ -42,8 +47,8 @@ pub spec fn lists_every_loose_page(
   folds: [Fold],
   stack: [Leaf],
 ) -> Bool {
-  every page in plan.first_page..plan.first_page + 2 * stack.size {
-    if blame_for_leaf(plan, folds, stack, (page - plan.first_page).floor_div(2)) is some(step) {
+  every page: Int {
+    if blame_for_page(plan, folds, stack, page) is some(step) {
       any problem in problems {
         includes(problem.loose_pages, page) and flags_step(problem, sequences, plan, step)
       }
@@ -66,31 +71,23 @@ pub spec fn lists_only_its_own_pages(
   }
 }
 
-spec fn are_pages_of(ranges: [PageRange], first_page: Int, leaf_indexes: [Int]) -> Bool {
-  ranges.is_empty() == leaf_indexes.is_empty()
-    and (every index in leaf_indexes {
-      includes(ranges, first_page + 2 * index) and includes(ranges, first_page + 2 * index + 1)
-    })
-    and every page: Int {
-      if includes(ranges, page) {
-        any index in leaf_indexes { (page - first_page).floor_div(2) == index }
-      }
-    }
+spec fn are_pages_of(ranges: [PageRange], paging: Paging, leaf_indexes: [Int]) -> Bool {
+  ranges.is_empty() == leaf_indexes.is_empty() and every page: Int {
+    includes(ranges, page) == (leaf_with(paging, page) is some(index) and leaf_indexes.has(index))
+  }
 }
 
 // The pages of the leaves at these places in the book.
-fn page_ranges(first_page: Int, leaf_indexes: [Int]) -> List<PageRange> {
-  claim are_pages_of(result, first_page, leaf_indexes)
+fn page_ranges(paging: Paging, leaf_indexes: [Int]) -> List<PageRange> {
+  require every index in leaf_indexes { 0 <= index < paging.leaf_count }
+  claim are_pages_of(result, paging, leaf_indexes)
 
   var ranges = List<PageRange>()
   sorted = leaf_indexes.sorted()
   for done, index in sorted {
-    invariant every i in 0..done {
-      includes(ranges, first_page + 2 * sorted[i])
-        and includes(ranges, first_page + 2 * sorted[i] + 1)
-    }
+    invariant are_pages_of(ranges, paging, sorted[..done])
 
-    page = first_page + 2 * index
+    page = paging.page_of(index)
     if edit ranges.last() is some(range) and range.last + 1 == page {
       range.last = page + 1
     } else {
@@ -198,10 +195,10 @@ fn explain(
   require bundle.extent == one_leaf
   proved require can_run(sequences, plan.steps)
   claim flags_step(result, sequences, plan, culprit else written_out(sequences, plan.steps).size)
-  claim are_pages_of(result.loose_pages, plan.first_page, stranded.leaf_indexes)
+  claim are_pages_of(result.loose_pages, plan.paging, stranded.leaf_indexes)
 
   leaves = stranded.leaf_indexes.size.with_noun("leaf", "leaves")
-  loose_pages = page_ranges(plan.first_page, stranded.leaf_indexes)
+  loose_pages = page_ranges(plan.paging, stranded.leaf_indexes)
   spine = plan.binding.spine.name
   index = culprit else return Problem {
     line: plan.spine_line,
@@ -249,7 +246,7 @@ pub fn explain_loose_leaves(
     invariant problems.size == done
     invariant every i in 0..done {
       flags_step(problems[i], sequences, plan, groups[i].0 else folds.size)
-        and are_pages_of(problems[i].loose_pages, plan.first_page, groups[i].1.leaf_indexes)
+        and are_pages_of(problems[i].loose_pages, plan.paging, groups[i].1.leaf_indexes)
     }
 
     problems.push(explain(sequences, plan, bundle, culprit, stranded))

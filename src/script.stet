@@ -1,6 +1,7 @@
 // Reads a script, which has one statement on each line. README.md describes the language.
 import ./binding { Binding }
 import ./geometry { Edge, Extent, Length, Way }
+import ./paging { Paging }
 import ./problem { Problem }
 
 // A fold with no `flap` folds the bundle in half, however large it is by then.
@@ -17,11 +18,11 @@ pub data Sequence { name: Text, line: Int, steps: List<Step> = [] }
 
 pub data SheetPlan {
   sheet: Extent,
-  first_page: Int,
+  paging: Paging,
   steps: List<Step>,
   binding: Binding,
   spine_line: Int,
-}
+} where paging.leaf_count == sheet.columns * sheet.rows
 
 pub type Script {
   pub readonly sequences: List<Sequence> = [],
@@ -30,7 +31,7 @@ pub type Script {
   claim are_in_order(@sequences)
   claim every plan in @sheets { runs_only_first(@sequences.size, plan.steps) }
   // The book starts at page 1, and each sheet carries on where the one before it left off.
-  claim every index, plan in @sheets { plan.first_page == page_after(@sheets[..index]) }
+  claim every index, plan in @sheets { plan.paging.first_page == page_after(@sheets[..index]) }
 
 // Whether these steps run only the first `count` sequences of the script.
 pub spec fn runs_only_first(count: Int, steps: [Step]) -> Bool {
@@ -52,7 +53,7 @@ pub spec fn can_run(sequences: [Sequence], steps: [Step]) -> Bool {
 // The number of the page that follows the last of these sheets.
 pub spec fn page_after(sheets: [SheetPlan]) -> Int {
   last = sheets.last() else return 1
-  last.first_page + 2 * last.sheet.columns * last.sheet.rows
+  last.paging.first_page + 2 * last.sheet.columns * last.sheet.rows
 }
 
 // The most items that a list can have.
@@ -226,7 +227,10 @@ fn Parser.finish_sheet(edit self, line: Int, binding: Binding) {
 
   @script.sheets.push(SheetPlan {
     sheet: open.sheet,
-    first_page: open.first_page,
+    paging: Paging {
+      first_page: open.first_page,
+      leaf_count: open.sheet.columns * open.sheet.rows,
+    },
     steps: open.steps,
     binding,
     spine_line: line,

@@ -12,7 +12,7 @@ test "a script is read, whatever its spacing and comments" {
   expect script.sheets == [
     SheetPlan {
       sheet: Extent { columns: 3, rows: 2 },
-      first_page: 1,
+      paging: Paging { first_page: 1, leaf_count: 6 },
       steps,
       binding,
       spine_line: 5,
