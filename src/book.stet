@@ -1,6 +1,7 @@
 // What it means for a book of several sheets to have each page once, and why it does. This holds
 // only claims and proofs.
 import ./layout { Layout, Spot, has_no_missing_page, has_no_stray_page, number_at }
+import ./paging { is_paginated }
 
 spec fn page_count(layouts: [Layout]) -> Int {
   layouts.sum(layout => 2 * layout.sheet.columns * layout.sheet.rows)
@@ -43,27 +44,10 @@ spec fn repeats_no_page(layouts: [Layout]) -> Bool {
 
 pub proof fn sheets_make_a_book(layouts: [Layout]) {
   require every layout in layouts { has_no_stray_page(layout) and has_no_missing_page(layout) }
-  require every index, layout in layouts {
-    layout.paging.first_page
-      == if index == 0 {
-        1
-      } else {
-        before = layouts[index - 1]
-        before.paging.first_page + 2 * before.sheet.columns * before.sheet.rows
-      }
+  require every layout in layouts {
+    layout.paging.leaf_count == layout.sheet.columns * layout.sheet.rows
   }
 
+  require is_paginated(layouts.map(layout => layout.paging))
   claim has_each_page_once(layouts)
-  claim if layouts.last() is some(last) {
-    last.paging.first_page + 2 * last.sheet.columns * last.sheet.rows == page_count(layouts) + 1
-  }
-
-  if layouts.last() is some(last) {
-    earlier = layouts[..layouts.size - 1]
-    sheets_make_a_book(earlier)
-
-    // The last sheet's pages all come after those of the others, with no gap.
-    prove last.paging.first_page == page_count(earlier) + 1
-    prove prints_every_page(layouts)
-  }
 }

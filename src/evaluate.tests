@@ -90,6 +90,19 @@ test "loose pages have their numbers in the whole book" {
   ]
 }
 
+test "loose pages skip those of the sheets inside" {
+  gates = "sheet 4x1; fold left 1 over right; fold right 1 over left; fold left over right"
+  quarto = "sheet 2x2 inside; fold top under bottom; fold left under right; spine left"
+  expect problems("{gates}; spine left; {quarto}").has("Pages 3-4, 13-14 would fall out.")
+}
+
+test "the middle leaf of a refused sheet comes before the sheets inside it" {
+  letter = "sheet 3x1; fold right 1 over left; fold left over right; spine left"
+  open = "sheet 2x1 inside; fold left over right; spine right"
+  expect problems("{letter}; {open}").filter(note => note.starts_with("Pages"))
+    == ["Pages 3-4 would fall out.", "Pages 5-8 would fall out."]
+}
+
 test "sequences that stand for 2^100 folds stop at the first one that can't be made" {
   var script = "define s0; fold left over right; end"
   for level in 1..=100 {

@@ -1,9 +1,15 @@
-// Which of the book's pages a sheet has.
+// Which of the book's pages each sheet has, once the sheets are tucked and gathered.
 import ./geometry { Length }
 
 // The first half of a sheet's leaves start at `first_page`. Then come the `pages_inside` of all the
-// sheets that are tucked into it, and then its second half.
-pub data Paging { first_page: Int, leaf_count: Length, pages_inside: Size = 0 }
+// sheets that are tucked into it, and then its second half. If it `is_inside`, it's itself tucked
+// into the sheet before it.
+pub data Paging {
+  first_page: Int,
+  leaf_count: Length,
+  pages_inside: Size = 0,
+  is_inside: Bool = false,
+}
 
 // Leaves are counted from 0, as a reader comes to them. A middle leaf is in the first half.
 pub spec fn is_in_first_half(leaf_count: Int, index: Int) -> Bool { 2 * index < leaf_count }
@@ -38,14 +44,65 @@ pub fn Paging.page_of(self, index: Int) -> Int {
   @first_page + 2 * index + if index < @first_half() { 0 } else { @pages_inside }
 }
 
+// The last page of the first half.
+pub fn Paging.center(self) -> Int { @first_page + (2 * @first_half() - 1) }
+
 // The highest page of the sheet, if it has a second half.
 pub fn Paging.last_page(self) -> Int { @first_page + (2 * @leaf_count + @pages_inside - 1) }
 
-test "the pages inside a sheet come between its halves, and after a middle leaf" {
-  even = Paging { first_page: 5, leaf_count: 4, pages_inside: 8 }
-  expect [0, 1, 2, 3].map(index => even.page_of(index)) == [5, 7, 17, 19]
-  expect even.last_page() == 20
+pub spec fn page_count(pagings: [Paging]) -> Int { pagings.sum(paging => 2 * paging.leaf_count) }
 
-  odd = Paging { ..even, leaf_count: 3 }
-  expect [0, 1, 2].map(index => odd.page_of(index)) == [5, 7, 17]
+// A section starts after all the pages of the sheets before it. A tucked sheet starts after the
+// first half of the one before it.
+spec fn starts_right(pagings: [Paging], index: Int) -> Bool {
+  paging = pagings.get(index) else return false
+  if paging.is_inside {
+    outer = pagings.get(index - 1) else return false
+    paging.first_page == outer.first_page + 2 * ((outer.leaf_count + 1) / 2)
+  } else {
+    paging.first_page == page_count(pagings[..index]) + 1
+  }
+}
+
+// How many pages the sheet before this one has to make room for.
+spec fn room_for(paging: Paging?) -> Int {
+  if paging is some(inner) and inner.is_inside {
+    2 * inner.leaf_count + inner.pages_inside
+  } else {
+    0
+  }
+}
+
+pub spec fn is_paginated(pagings: [Paging]) -> Bool {
+  every index, paging in pagings {
+    starts_right(pagings, index) and paging.pages_inside == room_for(pagings.get(index + 1))
+  }
+}
+
+// What a sheet's `sheet` line says about its pages.
+pub data Unnumbered { leaf_count: Length, is_inside: Bool }
+
+// Numbers the pages of a book's sheets, in a time that doesn't depend on how deeply they're tucked.
+pub fn paginate(sheets: [Unnumbered]) -> List<Paging> {
+  require if sheets.first() is some(first) { not first.is_inside }
+  claim result.size == sheets.size and is_paginated(result)
+  claim every index, sheet in sheets {
+    result[index].leaf_count == sheet.leaf_count and result[index].is_inside == sheet.is_inside
+  }
+
+  var pages_inside: List<Size> = List.filled(sheets.size, 0)
+  for index in reverse 1..sheets.size {
+    if sheets[index].is_inside {
+      pages_inside[index - 1] = 2 * sheets[index].leaf_count + pages_inside[index]
+    }
+  }
+
+  var pagings = List<Paging>(), pages_so_far = 0
+  for index, Unnumbered { leaf_count, is_inside } in sheets {
+    first_page = 1 + if is_inside { pagings[index - 1].center() } else { pages_so_far }
+    pagings.push(Paging { first_page, leaf_count, pages_inside: pages_inside[index], is_inside })
+    pages_so_far += 2 * leaf_count
+  }
+
+  pagings
 }

@@ -1,7 +1,7 @@
 // Reads a script, which has one statement on each line. README.md describes the language.
 import ./binding { Binding }
 import ./geometry { Edge, Extent, Length, Way }
-import ./paging { Paging }
+import ./paging { Paging, Unnumbered, is_paginated, paginate }
 import ./problem { Problem }
 
 // A fold with no `flap` folds the bundle in half, however large it is by then.
@@ -24,14 +24,10 @@ pub data SheetPlan {
   spine_line: Int,
 } where paging.leaf_count == sheet.columns * sheet.rows
 
-pub type Script {
-  pub readonly sequences: List<Sequence> = [],
-  pub readonly sheets: List<SheetPlan> = [],
-}
+pub type Script { pub readonly sequences: List<Sequence>, pub readonly sheets: List<SheetPlan> }
   claim are_in_order(@sequences)
   claim every plan in @sheets { runs_only_first(@sequences.size, plan.steps) }
-  // The book starts at page 1, and each sheet carries on where the one before it left off.
-  claim every index, plan in @sheets { plan.paging.first_page == page_after(@sheets[..index]) }
+  claim is_paginated(@sheets.map(plan => plan.paging))
 
 // Whether these steps run only the first `count` sequences of the script.
 pub spec fn runs_only_first(count: Int, steps: [Step]) -> Bool {
@@ -48,12 +44,6 @@ pub spec fn are_in_order(sequences: [Sequence]) -> Bool {
 // Whether a script with these sequences could have these steps in a sheet.
 pub spec fn can_run(sequences: [Sequence], steps: [Step]) -> Bool {
   are_in_order(sequences) and runs_only_first(sequences.size, steps)
-}
-
-// The number of the page that follows the last of these sheets.
-pub spec fn page_after(sheets: [SheetPlan]) -> Int {
-  last = sheets.last() else return 1
-  last.paging.first_page + 2 * last.sheet.columns * last.sheet.rows
 }
 
 // The most items that a list can have.
@@ -76,8 +66,8 @@ fn read_length(word: Str) -> Length {
   Length.of(number) else fail Mistake { message: "a number of leaves has to be at least 1" }
 }
 
-// sheet COLUMNS x ROWS
-fn read_sheet(words: [Str]) -> Extent {
+// COLUMNS x ROWS
+fn read_size(words: [Str]) -> Extent {
   size = words.join(" ")
   (columns, rest) = size.cut('x')
   rows = rest else ""
@@ -86,6 +76,18 @@ fn read_sheet(words: [Str]) -> Extent {
   }
 
   Extent { columns: read_length(columns.trim()), rows: read_length(rows.trim()) }
+}
+
+// A sheet whose spine hasn't been picked yet.
+data OpenSheet { line: Int, sheet: Extent, is_inside: Bool, steps: List<Step> = [] }
+
+// sheet COLUMNS x ROWS [inside]
+fn read_sheet(line: Int, words: [Str]) -> OpenSheet {
+  claim if succeeds { result.steps.is_empty() }
+
+  is_inside = words.last() == "inside"
+  size = if is_inside { words[..words.size - 1] } else { words }
+  OpenSheet { line, sheet: read_size(size), is_inside }
 }
 
 // fold EDGE [COUNT] over|under OPPOSITE
@@ -143,46 +145,52 @@ fn read_name(keyword: Str, words: [Str]) -> Text {
   name
 }
 
-// A sheet whose spine hasn't been picked yet.
-data OpenSheet { line: Int, sheet: Extent, first_page: Int, steps: List<Step> = [] }
+// A sheet that has its spine. Its pages depend on the sheets after it, so they're numbered last.
+data ClosedSheet { body: OpenSheet, binding: Binding, spine_line: Int }
 
 type Parser {
-  script: Script = Script {},
+  sequences: List<Sequence> = [],
+  sheets: List<ClosedSheet> = [],
   leaf_count: Int = 0,
   sequence_indexes: Map<Text, Size> = Map(),
   open_sheet: OpenSheet? = none,
   open_sequence: Sequence? = none,
 }
+  claim are_in_order(@sequences)
+  claim every closed in @sheets { runs_only_first(@sequences.size, closed.body.steps) }
   claim every name, index in @sequence_indexes {
-    index < @script.sequences.size and @script.sequences[index].name == name
+    index < @sequences.size and @sequences[index].name == name
   }
-  claim if @open_sequence is some(open) { runs_only_first(@script.sequences.size, open.steps) }
-  claim if @open_sheet is some(open) {
-    runs_only_first(@script.sequences.size, open.steps)
-      and open.first_page == page_after(@script.sheets)
-      and 2 * @leaf_count + 1 == open.first_page + 2 * open.sheet.columns * open.sheet.rows
-  } else {
-    2 * @leaf_count + 1 == page_after(@script.sheets)
-  }
+  claim if @open_sequence is some(open) { runs_only_first(@sequences.size, open.steps) }
+  claim if @open_sheet is some(open) { runs_only_first(@sequences.size, open.steps) }
 
-fn Parser.start_sheet(edit self, line: Int, sheet: Extent) {
+fn Parser.start_sheet(edit self, take started: OpenSheet) {
+  proved require started.steps.is_empty()
+
   if @open_sheet is some(open) {
     fail Mistake {
       message: "the sheet from line {open.line} needs a `spine` before another starts",
     }
   }
 
-  if sheet.columns > (max_leaves - @leaf_count) / sheet.rows {
+  if started.is_inside and @sheets.is_empty() {
+    fail Mistake {
+      message: "the first sheet can't be `inside`, since there's none before it to go into",
+    }
+  }
+
+  Extent { columns, rows } = started.sheet
+  if columns > (max_leaves - @leaf_count) / rows {
     fail Mistake { message: "this makes more leaves than a computer can hold" }
   }
 
-  @open_sheet = OpenSheet { line, sheet, first_page: 2 * @leaf_count + 1 }
-  @leaf_count += sheet.columns * sheet.rows
+  @open_sheet = started
+  @leaf_count += columns * rows
 }
 
 fn Parser.start_sequence(edit self, line: Int, name: Str) {
   if @sequence_indexes.get(name) is some(index) {
-    fail Mistake { message: "`{name}` was already defined on line {@script.sequences[index].line}" }
+    fail Mistake { message: "`{name}` was already defined on line {@sequences[index].line}" }
   }
 
   @open_sequence = Sequence { name, line }
@@ -193,14 +201,12 @@ fn Parser.finish_sequence(edit self, words: [Str]) {
   sequence = @open_sequence.take() else fail Mistake { message: "this `end` has no `define`" }
   if sequence.steps.is_empty() { fail Mistake { message: "`{sequence.name}` has no folds" } }
 
-  @sequence_indexes[sequence.name] = @script.sequences.size
-  @script.sequences.push(sequence)
+  @sequence_indexes[sequence.name] = @sequences.size
+  @sequences.push(sequence)
 }
 
 fn Parser.find_sequence(self, name: Str) -> Size {
-  claim if succeeds {
-    result < @script.sequences.size and @script.sequences[result].name == name
-  }
+  claim if succeeds { result < @sequences.size and @sequences[result].name == name }
 
   if @open_sequence is some(open) and open.name == name {
     fail Mistake { message: "`{name}` can't use itself" }
@@ -211,7 +217,7 @@ fn Parser.find_sequence(self, name: Str) -> Size {
 }
 
 fn Parser.add_step(edit self, step: Step) {
-  proved require if step.action is :run(index) { index < @script.sequences.size }
+  proved require if step.action is :run(index) { index < @sequences.size }
 
   if edit @open_sequence is some(sequence) { return sequence.steps.push(step) }
 
@@ -225,16 +231,29 @@ fn Parser.finish_sheet(edit self, line: Int, binding: Binding) {
     message: "there's no sheet to bind: each `sheet` has one `spine`, after its folds",
   }
 
-  @script.sheets.push(SheetPlan {
-    sheet: open.sheet,
-    paging: Paging {
-      first_page: open.first_page,
-      leaf_count: open.sheet.columns * open.sheet.rows,
-    },
-    steps: open.steps,
-    binding,
-    spine_line: line,
-  })
+  @sheets.push(ClosedSheet { body: open, binding, spine_line: line })
+}
+
+fn Parser.into_script(take self) -> Script {
+  claim result.sheets.size == (old self).sheets.size
+
+  pagings = paginate(@sheets.map(closed => Unnumbered {
+    leaf_count: closed.body.sheet.columns * closed.body.sheet.rows,
+    is_inside: closed.body.is_inside,
+  }))
+
+  var sheets = List<SheetPlan>()
+  for index, ClosedSheet { body, binding, spine_line } in @sheets {
+    sheets.push(SheetPlan {
+      sheet: body.sheet,
+      paging: pagings[index],
+      steps: body.steps,
+      binding,
+      spine_line,
+    })
+  }
+
+  Script { sequences: @sequences, sheets }
 }
 
 fn Parser.read_statement(edit self, line: Int, keyword: Str, words: [Str]) {
@@ -245,7 +264,7 @@ fn Parser.read_statement(edit self, line: Int, keyword: Str, words: [Str]) {
   }
 
   match keyword {
-    "sheet" => @start_sheet(line, read_sheet(words))
+    "sheet" => @start_sheet(read_sheet(line, words))
     "fold" => @add_step(Step { line, action: :fold(read_fold(words)) })
     "define" => @start_sequence(line, read_name(keyword, words))
     "end" => @finish_sequence(words)
@@ -299,12 +318,12 @@ pub fn parse(source: [Str]) -> Script {
     }
   }
 
-  if parser.script.sheets.is_empty() {
+  if parser.sheets.is_empty() {
     fail Problem {
       line: max(source.size, 1),
       message: "the script has no sheet: start one with a line such as `sheet 4 x 2`",
     }
   }
 
-  parser.script
+  parser.into_script()
 }

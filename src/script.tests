@@ -20,6 +20,33 @@ test "a script is read, whatever its spacing and comments" {
   ]
 }
 
+test "a sheet goes inside the one before it, to any depth, until one starts a new section" {
+  sheets = ["4 x 2", "2x2 inside", "2 x 1  inside # the center", "2 x 1", "1x2 inside"]
+  script = parse(sheets.map(sheet => "sheet {sheet}\nspine left\n").join("").lines())
+  expect script.sheets.map(plan => plan.paging) == [
+    Paging { first_page: 1, leaf_count: 8, pages_inside: 12 },
+    Paging { first_page: 9, leaf_count: 4, pages_inside: 4, is_inside: true },
+    Paging { first_page: 13, leaf_count: 2, is_inside: true },
+    Paging { first_page: 29, leaf_count: 2, pages_inside: 4 },
+    Paging { first_page: 31, leaf_count: 2, is_inside: true },
+  ]
+}
+
+test "`inside` is the last word of a sheet that isn't the first" {
+  expect mistake("define inside; fold left over right; end; sheet 2 x 1 inside; spine left")
+    == "4: the first sheet can't be `inside`, since there's none before it to go into"
+
+  first = "sheet 2x1; spine left"
+  expect mistake("{first}; sheet {each("inside", "2 inside", "2 x inside")}")
+    == "3: write a sheet as `sheet COLUMNS x ROWS`, as in `sheet 4 x 2`"
+
+  rows = each("1inside", "1 Inside", "1 inside 1")
+  expect mistake("{first}; sheet 2 x {rows}")
+    == "3: expected a number of leaves, but found `{rows}`"
+  expect mistake("sheet 2x1; sheet 2x1 inside")
+    == "2: the sheet from line 1 needs a `spine` before another starts"
+}
+
 test read_binding {
   ["right"]                => Binding { spine: :right, head: :top }
   ["bottom"]               => Binding { spine: :bottom, head: :left }
