@@ -59,12 +59,35 @@ fn add_side(edit out: Text, layout: Layout, side: Side) {
   add_rule(edit out, layout, :bottom, cell_width)
 }
 
+// `number` counts the book's sheets from 1.
+fn add_heading(edit out: Text, layout: Layout, number: Int) {
+  paging = layout.paging
+  out.add("Sheet {number}: {layout.sheet.columns} x {layout.sheet.rows} leaves, ")
+  out.add("pages {paging.first_page}-")
+  if paging.holds_another() {
+    out.add("{paging.center()} and {paging.page_of(paging.first_half())}-")
+  }
+
+  out.add("{paging.last_page()}")
+  if paging.is_inside { out.add(", inside sheet {number - 1}") }
+  out.add("\n")
+}
+
+// `outer` and `inner` are the indexes of the section's first and last sheets.
+fn add_section(edit out: Text, layouts: [Layout], outer: Int, inner: Int) {
+  whole = layouts[outer].paging
+  center = layouts[inner].paging.center()
+  out.add(
+    "\nSection: sheets {outer + 1}-{inner + 1}, pages {whole.first_page}-{whole.last_page()}. "
+  )
+  out.add("Sew through spread {center}-{center + 1}.\n")
+}
+
 // Draws both sides of each sheet.
 pub fn draw(layouts: [Layout]) -> Text {
-  var out = ""
+  var out = "", section_start = 0
   for index, layout in layouts {
-    out.add("Sheet {index + 1}: {layout.sheet.columns} x {layout.sheet.rows} leaves, ")
-    out.add("pages {layout.paging.first_page}-{layout.paging.last_page()}\n")
+    add_heading(edit out, layout, index + 1)
     out.add("\nFront\n")
     add_side(edit out, layout, :front)
     out.add("\nBack (turn the sheet over from left to right)\n")
@@ -73,6 +96,12 @@ pub fn draw(layouts: [Layout]) -> Text {
       spreads = layout.centers.map(page => "{page}-{page + 1}").join(", ")
       out.add("\nNote: the folds at this spine don't all nest, so one line of stitches won't do.\n")
       out.add("Sew through each of these spreads: {spreads}\n")
+    }
+
+    if not layout.paging.is_inside {
+      section_start = index
+    } else if not layout.paging.holds_another() {
+      add_section(edit out, layouts, section_start, index)
     }
 
     out.add("\n")

@@ -229,6 +229,276 @@ test "a sheet that's bound on its first fold gets a layout, and a note on sewing
   })
 }
 
+fn run_book(script: Str) -> CommandResult {
+  write_file("book.fold", script)
+  run_command("book.fold")
+}
+
+test "a folio goes inside another" with scenarios {
+  with_tool(() => {
+    script = """
+      sheet 2 x 1
+      fold left under right
+      spine left
+      sheet 2x1 inside
+      fold left under right
+      spine left
+
+      """
+    stdout = """
+      Sheet 1: 2 x 1 leaves, pages 1-2 and 7-8
+
+      Front
+      ┌─────╥─────┐
+      │ 8 ↑ ║ 1 ↑ │
+      └─────╨─────┘
+
+      Back (turn the sheet over from left to right)
+      ┌─────╥─────┐
+      │ 2 ↑ ║ 7 ↑ │
+      └─────╨─────┘
+
+      Sheet 2: 2 x 1 leaves, pages 3-6, inside sheet 1
+
+      Front
+      ┌─────╥─────┐
+      │ 6 ↑ ║ 3 ↑ │
+      └─────╨─────┘
+
+      Back (turn the sheet over from left to right)
+      ┌─────╥─────┐
+      │ 4 ↑ ║ 5 ↑ │
+      └─────╨─────┘
+
+      Section: sheets 1-2, pages 1-8. Sew through spread 4-5.
+
+      Each arrow points to the top of its page. Double lines are the folds at the spine.
+
+      """
+    expect run_book(script) == CommandResult { stdout }
+  })
+}
+
+test "a 16, an 8 and a 4 make one section" with scenarios {
+  with_tool(() => {
+    script = """
+      define quarto
+        fold top under bottom
+        fold left under right
+      end
+      sheet 4 x 2
+      fold left under right
+      do quarto
+      spine left
+      sheet 2 x 2 inside
+      do quarto
+      spine left
+      sheet 2 x 1 inside
+      fold left under right
+      spine left
+
+      """
+    stdout = """
+      Sheet 1: 4 x 2 leaves, pages 1-8 and 21-28
+
+      Front
+      ┌──────╥──────┬──────╥──────┐
+      │  5 ↓ ║ 24 ↓ │ 21 ↓ ║  8 ↓ │
+      ├──────╫──────┼──────╫──────┤
+      │  4 ↑ ║ 25 ↑ │ 28 ↑ ║  1 ↑ │
+      └──────╨──────┴──────╨──────┘
+
+      Back (turn the sheet over from left to right)
+      ┌──────╥──────┬──────╥──────┐
+      │  7 ↓ ║ 22 ↓ │ 23 ↓ ║  6 ↓ │
+      ├──────╫──────┼──────╫──────┤
+      │  2 ↑ ║ 27 ↑ │ 26 ↑ ║  3 ↑ │
+      └──────╨──────┴──────╨──────┘
+
+      Sheet 2: 2 x 2 leaves, pages 9-12 and 17-20, inside sheet 1
+
+      Front
+      ┌──────╥──────┐
+      │ 17 ↓ ║ 12 ↓ │
+      ├──────╫──────┤
+      │ 20 ↑ ║  9 ↑ │
+      └──────╨──────┘
+
+      Back (turn the sheet over from left to right)
+      ┌──────╥──────┐
+      │ 11 ↓ ║ 18 ↓ │
+      ├──────╫──────┤
+      │ 10 ↑ ║ 19 ↑ │
+      └──────╨──────┘
+
+      Sheet 3: 2 x 1 leaves, pages 13-16, inside sheet 2
+
+      Front
+      ┌──────╥──────┐
+      │ 16 ↑ ║ 13 ↑ │
+      └──────╨──────┘
+
+      Back (turn the sheet over from left to right)
+      ┌──────╥──────┐
+      │ 14 ↑ ║ 15 ↑ │
+      └──────╨──────┘
+
+      Section: sheets 1-3, pages 1-28. Sew through spread 14-15.
+
+      Each arrow points to the top of its page. Double lines are the folds at the spine.
+
+      """
+    expect run_book(script) == CommandResult { stdout }
+  })
+}
+
+test "a section is gathered between sheets that are by themselves" with scenarios {
+  with_tool(() => {
+    script = """
+      # A zigzag by itself, a section, and a last sheet by itself.
+      sheet 4 x 1
+      fold left 1 over right
+      fold left 1 under right
+      fold left over right
+      spine left
+      sheet 2 x 1
+      fold left under right
+      spine left
+      sheet 2 x 2 inside
+      fold right under left
+      fold top under bottom
+      spine top head right
+      sheet 2 x 1
+      fold left under right
+      spine left
+
+      """
+    stdout = """
+      Sheet 1: 4 x 1 leaves, pages 1-8
+
+      Front
+      ┌─────╥─────┬─────╥─────┐
+      │ 2 ↑ ║ 3 ↑ │ 6 ↑ ║ 7 ↑ │
+      └─────╨─────┴─────╨─────┘
+
+      Back (turn the sheet over from left to right)
+      ┌─────╥─────┬─────╥─────┐
+      │ 8 ↑ ║ 5 ↑ │ 4 ↑ ║ 1 ↑ │
+      └─────╨─────┴─────╨─────┘
+
+      Note: the folds at this spine don't all nest, so one line of stitches won't do.
+      Sew through each of these spreads: 2-3, 6-7
+
+      Sheet 2: 2 x 1 leaves, pages 9-10 and 19-20
+
+      Front
+      ┌──────╥──────┐
+      │ 20 ↑ ║  9 ↑ │
+      └──────╨──────┘
+
+      Back (turn the sheet over from left to right)
+      ┌──────╥──────┐
+      │ 10 ↑ ║ 19 ↑ │
+      └──────╨──────┘
+
+      Sheet 3: 2 x 2 leaves, pages 11-18, inside sheet 2
+
+      Front
+      ┌──────┬──────┐
+      │ 18 → │ 15 ← │
+      ╞══════╪══════╡
+      │ 11 → │ 14 ← │
+      └──────┴──────┘
+
+      Back (turn the sheet over from left to right)
+      ┌──────┬──────┐
+      │ 16 → │ 17 ← │
+      ╞══════╪══════╡
+      │ 13 → │ 12 ← │
+      └──────┴──────┘
+
+      Section: sheets 2-3, pages 9-20. Sew through spread 14-15.
+
+      Sheet 4: 2 x 1 leaves, pages 21-24
+
+      Front
+      ┌──────╥──────┐
+      │ 24 ↑ ║ 21 ↑ │
+      └──────╨──────┘
+
+      Back (turn the sheet over from left to right)
+      ┌──────╥──────┐
+      │ 22 ↑ ║ 23 ↑ │
+      └──────╨──────┘
+
+      Each arrow points to the top of its page. Double lines are the folds at the spine.
+
+      """
+    expect run_book(script) == CommandResult { stdout }
+  })
+}
+
+test "a sheet opens though two folds make the creases at its spine" with scenarios {
+  with_tool(() => {
+    script = """
+      # Two different folds make the creases at this spine, and it still opens.
+      sheet 4 x 1
+      fold right 1 under left
+      fold right 1 over left
+      fold left over right
+      spine left
+      sheet 2 x 1 inside
+      fold left under right
+      spine left
+
+      """
+    stdout = """
+      Sheet 1: 4 x 1 leaves, pages 1-4 and 9-12
+
+      Front
+      ┌──────╥──────┬──────╥──────┐
+      │  2 ↑ ║ 11 ↑ │ 10 ↑ ║  3 ↑ │
+      └──────╨──────┴──────╨──────┘
+
+      Back (turn the sheet over from left to right)
+      ┌──────╥──────┬──────╥──────┐
+      │  4 ↑ ║  9 ↑ │ 12 ↑ ║  1 ↑ │
+      └──────╨──────┴──────╨──────┘
+
+      Sheet 2: 2 x 1 leaves, pages 5-8, inside sheet 1
+
+      Front
+      ┌─────╥─────┐
+      │ 8 ↑ ║ 5 ↑ │
+      └─────╨─────┘
+
+      Back (turn the sheet over from left to right)
+      ┌─────╥─────┐
+      │ 6 ↑ ║ 7 ↑ │
+      └─────╨─────┘
+
+      Section: sheets 1-2, pages 1-12. Sew through spread 6-7.
+
+      Each arrow points to the top of its page. Double lines are the folds at the spine.
+
+      """
+    expect run_book(script) == CommandResult { stdout }
+  })
+}
+
+test "the first sheet has nothing to go inside" with scenarios {
+  with_tool(() => {
+    script = "# There is nothing to tuck this into.\nsheet 2 x 1 inside\nfold left under right\nspine left\n"
+    stderr = """
+      book.fold:2: error: the first sheet can't be `inside`, since there's none before it to go into
+          2 | sheet 2 x 1 inside
+      impose: the layout is withheld
+
+      """
+    expect run_book(script) == CommandResult { exit_code: 1, stderr }
+  })
+}
+
 const examples = embed "../examples/"
 
 test "the examples give a layout, apart from the gate fold" with scenarios {

@@ -50,6 +50,8 @@ pub fn Paging.center(self) -> Int { @first_page + (2 * @first_half() - 1) }
 // The highest page of the sheet, if it has a second half.
 pub fn Paging.last_page(self) -> Int { @first_page + (2 * @leaf_count + @pages_inside - 1) }
 
+pub fn Paging.holds_another(self) -> Bool { @pages_inside > 0 }
+
 pub spec fn page_count(pagings: [Paging]) -> Int { pagings.sum(paging => 2 * paging.leaf_count) }
 
 // A section starts after all the pages of the sheets before it. A tucked sheet starts after the
