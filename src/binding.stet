@@ -13,7 +13,7 @@ import ./geometry { Edge, Extent, Fold, can_fold, extent_after, one_leaf }
 pub data Binding { spine: Edge, head: Edge } where spine.axis != head.axis
 
 // Whether `b` is the next panel after `a`, toward `edge` of the flat sheet.
-spec fn adjoins(a: Panel, edge: Edge, b: Panel) -> Bool {
+pub spec fn adjoins(a: Panel, edge: Edge, b: Panel) -> Bool {
   step = if edge.is_far { 1 } else { -1 }
   match edge.axis {
     :across => b.row == a.row and b.column == a.column + step
@@ -22,7 +22,7 @@ spec fn adjoins(a: Panel, edge: Edge, b: Panel) -> Bool {
 }
 
 // The two leaves are one piece of paper, and the edge that they share lies along the spine.
-spec fn are_joined_at(spine: Edge, a: Leaf, b: Leaf) -> Bool {
+pub spec fn are_joined_at(spine: Edge, a: Leaf, b: Leaf) -> Bool {
   spine_line = if spine.is_far { 1 } else { 0 }
   [spine, spine.opposite()].any(
     edge => adjoins(a.panel, edge, b.panel)

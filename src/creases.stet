@@ -58,6 +58,19 @@ pub spec fn responsible_step(sheet: Extent, folds: [Fold], cut_edge: Edge) -> In
     else folds.size
 }
 
+// The index of the first fold after which this grid line is a crease, or `folds.size` if it never
+// is.
+pub spec fn creasing_step(sheet: Extent, folds: [Fold], axis: Axis, line: Int) -> Int {
+  opaque
+
+  claim 0 <= result <= folds.size
+  claim result == folds.size or is_crease(sheet, folds[..result + 1], axis, line)
+  claim every index in 0..result { not is_crease(sheet, folds[..index + 1], axis, line) }
+
+  range_list(0, folds.size).find_where(index => is_crease(sheet, folds[..index + 1], axis, line))
+    else folds.size
+}
+
 // A planner is never told that the spine has no fold when it has one, and never sent to a fold when
 // the spine is just an open edge. This checks the rule above against the leaves themselves.
 pub proof fn spine_is_blamed_only_if_open(bundle: Bundle, folds: [Fold], spine: Edge, loose: Leaf) {
@@ -188,7 +201,7 @@ spec fn some_line_at(sheet: Extent, folds: [Fold], axis: Axis, place: Int) -> In
 }
 
 // A fold keeps the creases that were there, and creases every line that lies along its own.
-proof fn creases_after_fold(sheet: Extent, folds: [Fold], fold: Fold, axis: Axis) {
+pub proof fn creases_after_fold(sheet: Extent, folds: [Fold], fold: Fold, axis: Axis) {
   require extent_after(sheet, folds).allows(fold)
   claim every line in 1..sheet.along(axis) {
     is_crease(sheet, folds + [fold], axis, line)

@@ -7,6 +7,7 @@ import ./layout {
   Layout, has_no_missing_page, has_no_stray_page, impose, marks_the_spine, reads_in_order,
 }
 import ./loose { explain_loose_leaves, lists_every_loose_page, lists_only_its_own_pages }
+import ./opening { flags_first_bad_crease, opening_problem, opens_at_center }
 import ./problem { Problem }
 import ./script { Script, Sequence, SheetPlan, can_run, parse }
 import ./stack { stack_after }
@@ -20,12 +21,19 @@ spec fn scripted_stack(sequences: [Sequence], plan: SheetPlan) -> [Leaf] {
   stack_after(plan.sheet, scripted_folds(sequences, plan))
 }
 
-spec fn can_be_bound(sequences: [Sequence], plan: SheetPlan) -> Bool {
+spec fn holds_together(sequences: [Sequence], plan: SheetPlan) -> Bool {
   folds_down(sequences, plan)
     and holds_every_leaf(scripted_stack(sequences, plan), plan.binding.spine)
 }
 
-// Whether a layout is right for the size, folds, spine, head and first page that the script gives.
+// A sheet that's a section by itself needn't open.
+spec fn can_be_bound(sequences: [Sequence], plan: SheetPlan) -> Bool {
+  is_alone = not plan.paging.is_inside and plan.paging.pages_inside == 0
+  holds_together(sequences, plan)
+    and (is_alone or opens_at_center(scripted_stack(sequences, plan), plan.binding))
+}
+
+// Whether a layout is right for the size, folds, spine, head and pages that the script gives.
 spec fn is_layout_of(layout: Layout, sequences: [Sequence], plan: SheetPlan) -> Bool {
   stack = scripted_stack(sequences, plan)
   layout.sheet == plan.sheet
@@ -37,10 +45,12 @@ spec fn is_layout_of(layout: Layout, sequences: [Sequence], plan: SheetPlan) -> 
 }
 
 // Whether the problems leave out nothing that's wrong with this sheet. That's the first step that
-// can't be carried out, or else each page that would fall out.
+// can't be carried out, or else each page that would fall out, or else the fold that keeps it shut.
 spec fn covers_sheet(problems: [Problem], sequences: [Sequence], plan: SheetPlan) -> Bool {
   folds = scripted_folds(sequences, plan)
-  if folds_down(sequences, plan) {
+  if holds_together(sequences, plan) {
+    any problem in problems { is_problem_of(problem, sequences, plan) }
+  } else if folds_down(sequences, plan) {
     lists_every_loose_page(problems, sequences, plan, folds, scripted_stack(sequences, plan))
   } else {
     any problem in problems { flags_step(problem, sequences, plan, folds.size) }
@@ -50,7 +60,10 @@ spec fn covers_sheet(problems: [Problem], sequences: [Sequence], plan: SheetPlan
 // Whether this sheet really has the problem, at the step that's flagged.
 spec fn is_problem_of(problem: Problem, sequences: [Sequence], plan: SheetPlan) -> Bool {
   folds = scripted_folds(sequences, plan)
-  if folds_down(sequences, plan) {
+  if holds_together(sequences, plan) {
+    not can_be_bound(sequences, plan)
+      and flags_first_bad_crease(problem, sequences, plan, folds, scripted_stack(sequences, plan))
+  } else if folds_down(sequences, plan) {
     lists_only_its_own_pages(problem, sequences, plan, folds, scripted_stack(sequences, plan))
   } else {
     flags_step(problem, sequences, plan, folds.size) and problem.loose_pages.is_empty()
@@ -70,6 +83,11 @@ fn lay_out(sequences: [Sequence], plan: SheetPlan) -> Layout {
   folded = Bundle.after_folds(plan.sheet, folds)
   signature = bind(folded, plan.binding)
     else fail Refusal { problems: explain_loose_leaves(sequences, plan, folds, folded) }
+  shares_section = plan.paging.is_inside or plan.paging.holds_another()
+  if shares_section and opening_problem(sequences, plan, folds, signature) is some(problem) {
+    fail Refusal { problems: [problem] }
+  }
+
   impose(signature, plan.paging)
 }
 

@@ -103,6 +103,36 @@ test "the middle leaf of a refused sheet comes before the sheets inside it" {
     == ["Pages 3-4 would fall out.", "Pages 5-8 would fall out."]
 }
 
+const sewing =
+  "The sheets of a section are opened at their centers, and sewn once through them all."
+
+const zigzag = "fold left 1 over right; fold left 1 under right; fold left over right; spine left"
+
+test "a zigzag can't be the outer or the innermost sheet of a section" {
+  folio = "fold left under right; spine left"
+  expect problems("sheet 4x1; {zigzag}; sheet 2x1; {folio}; sheet 2x1 inside; {folio}") == []
+  expect problems("sheet 4x1; {zigzag}; sheet 2x1 inside; {folio}") == [
+    "2: this fold keeps the sheet from opening at its center",
+    "It makes a crease at the spine that joins pages 1-2 to pages 3-4, so both leaves are on one side of the center.",
+    sewing,
+  ]
+  expect problems("sheet 2x1; {folio}; sheet 4x1 inside; {zigzag}") == [
+    "5: this fold keeps the sheet from opening at its center",
+    "It makes a crease at the spine that joins pages 3-4 to pages 5-6, so both leaves are on one side of the center.",
+    sewing,
+  ]
+}
+
+test "each sheet of a section reports only the first kind of problem that it has" {
+  gates = "fold left 1 over right; fold right 1 over left; fold left over right; spine left"
+  script = "sheet 4x1; spine left; sheet 4x1 inside; {gates}; sheet 4x1 inside; {zigzag}"
+  expect problems(script).filter(line => line[0].is_digit()) == [
+    "2: the bundle is still 4 x 1 leaves",
+    "6: this fold prevents binding: 2 leaves would be loose",
+    "9: this fold keeps the sheet from opening at its center",
+  ]
+}
+
 test "sequences that stand for 2^100 folds stop at the first one that can't be made" {
   var script = "define s0; fold left over right; end"
   for level in 1..=100 {

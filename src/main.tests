@@ -499,6 +499,90 @@ test "the first sheet has nothing to go inside" with scenarios {
   })
 }
 
+test "a roll fold that closes the center is flagged, with the use that led to it" with scenarios {
+  with_tool(() => {
+    script = """
+      define roll
+        fold right 1 over left
+        fold right 1 over left
+      end
+      sheet 4 x 1
+      do roll
+      fold left over right
+      spine left
+      sheet 2 x 1 inside
+      fold left under right
+      spine left
+
+      """
+    stderr = """
+      book.fold:3: error: this fold keeps the sheet from opening at its center
+          3 | fold right 1 over left
+      book.fold:6: note: that's in `roll`, which is used here
+          6 | do roll
+        It makes a crease away from the spine that joins pages 3-4 to pages 11-12, and so closes the center.
+        The sheets of a section are opened at their centers, and sewn once through them all.
+      impose: the layout is withheld
+
+      """
+    expect run_book(script) == CommandResult { exit_code: 1, stderr }
+  })
+}
+
+test "an innermost sheet that's bound on its first fold doesn't open" with scenarios {
+  with_tool(() => {
+    script = """
+      sheet 2 x 1
+      fold left under right
+      spine left
+      sheet 2 x 2 inside
+      fold left under right
+      fold top under bottom
+      spine left
+
+      """
+    stderr = """
+      book.fold:5: error: this fold keeps the sheet from opening at its center
+          5 | fold left under right
+        It makes a crease at the spine that joins pages 3-4 to pages 5-6, so both leaves are on one side of the center.
+        The sheets of a section are opened at their centers, and sewn once through them all.
+      impose: the layout is withheld
+
+      """
+    expect run_book(script) == CommandResult { exit_code: 1, stderr }
+  })
+}
+
+test "a gate fold around another sheet loses pages from both its runs" with scenarios {
+  with_tool(() => {
+    script = """
+      define quarto
+        fold top under bottom
+        fold left under right
+      end
+      sheet 4 x 1
+      fold left 1 over right
+      fold right 1 over left
+      fold left over right
+      spine left
+      sheet 2 x 2 inside
+      do quarto
+      spine left
+
+      """
+    stderr = """
+      book.fold:8: error: this fold prevents binding: 2 leaves would be loose
+          8 | fold left over right
+        It puts the sheet's left and right edges in line with a crease that ends up at the spine (line 9).
+        Pages 3-4, 13-14 would fall out.
+        With these folds, `spine right` would hold every leaf.
+      impose: the layout is withheld
+
+      """
+    expect run_book(script) == CommandResult { exit_code: 1, stderr }
+  })
+}
+
 const examples = embed "../examples/"
 
 test "the examples give a layout, apart from the gate fold" with scenarios {

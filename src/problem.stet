@@ -11,6 +11,18 @@ pub spec fn includes(ranges: [PageRange], page: Int) -> Bool {
   any range in ranges { range.first <= page <= range.last }
 }
 
+// Two leaves, each by its first page, whose crease keeps their sheet from opening at its center.
+pub data JoinedLeaves { earlier_page: Int, later_page: Int, is_at_spine: Bool }
+
+fn JoinedLeaves.explain(self) -> Text {
+  leaves = "pages {@earlier_page}-{@earlier_page + 1} to pages {@later_page}-{@later_page + 1}"
+  if @is_at_spine {
+    "It makes a crease at the spine that joins {leaves}, so both leaves are on one side of the center."
+  } else {
+    "It makes a crease away from the spine that joins {leaves}, and so closes the center."
+  }
+}
+
 // Lines are counted from 1. If `line` is in a sequence, `uses` says how the sheet got there,
 // innermost first. The `cause` and the `advice` are sentences.
 pub data Problem {
@@ -19,6 +31,7 @@ pub data Problem {
   message: Text,
   cause: Text? = none,
   loose_pages: List<PageRange> = [],
+  joined_leaves: JoinedLeaves? = none,
   advice: Text? = none,
 }
 
@@ -31,6 +44,7 @@ pub fn Problem.notes(self) -> List<Text> {
     notes.push("Pages {ranges.join(", ")} would fall out.")
   }
 
+  if @joined_leaves is some(joined) { notes.push(joined.explain()) }
   if @advice is some(advice) { notes.push(advice) }
   notes
 }
