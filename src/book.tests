@@ -4,7 +4,10 @@ import random
 import ./drawing { draw }
 import ./evaluate { evaluate }
 import ./paper { Heading }
-import ./press { Job, check_layout, check_refusal, heads_for, random_job }
+import ./problem { Problem }
+import ./press {
+  Job, check_layout, check_refusal, check_shut, every_folding, heads_for, random_job,
+}
 
 // For each fold that a statement makes, `traces` has the lines inside sequences that lead to it,
 // innermost first.
@@ -77,11 +80,11 @@ fn Writer.spell_folds(edit self, job: Job) -> List<Text> {
 }
 
 // `steps` has the trace of each fold, and then the spine's line.
-data Sheet { job: Job, spine: Heading, head: Heading, first_page: Int, steps: List<List<Int>> }
+data Sheet { job: Job, spine: Heading, head: Heading, is_inside: Bool, steps: List<List<Int>> }
 
-fn Writer.add_sheet(edit self, job: Job, spine: Heading, first_page: Int) -> Sheet {
+fn Writer.add_sheet(edit self, job: Job, spine: Heading, is_inside: Bool) -> Sheet {
   // Its sequences are defined either above the sheet or inside it.
-  opening = "sheet {job.columns} x {job.rows}"
+  opening = "sheet {job.columns} x {job.rows}{if is_inside { " inside" } else { "" }}"
   defines_inside = @tosses_heads()
   if defines_inside { _ = @add_line(opening) }
   statements = @group(@spell_folds(job))
@@ -91,60 +94,147 @@ fn Writer.add_sheet(edit self, job: Job, spine: Heading, first_page: Int) -> She
   head = @rng.choice(heads_for(spine)) else panic("a spine has two heads")
   clause = if head is :top | :left and @tosses_heads() { "" } else { " head {head.name}" }
   steps.push([@add_line("spine {spine.name}{clause}")])
-  Sheet { job, spine, head, first_page, steps }
+  Sheet { job, spine, head, is_inside, steps }
 }
 
-// If `must_bind`, each sheet has to have an even number of leaves.
-fn write_book(sizes: [(Int, Int)], seed: u64, must_bind: Bool) -> (List<Text>, List<Sheet>) {
-  var writer = Writer { rng: random.new(seed) }, sheets = List<Sheet>(), page = 1
-  for (columns, rows) in sizes {
-    job = random_job(columns, rows, edit writer.rng)
-    spines = if must_bind { job.good_spines() } else { copy Heading.all[..] }
-    spine = writer.rng.choice(spines) else panic("some spine holds an even number of leaves")
-    sheets.push(writer.add_sheet(job, spine, page))
-    page += 2 * columns * rows
-  }
+// What a sheet of a generated book is sure to do. Either needs an even number of leaves.
+type Promise = nothing | holds | opens
 
-  (writer.lines, sheets)
-}
-
-fn check_book(sizes: [(Int, Int)], seed: u64, must_bind: Bool) {
-  (lines, sheets) = write_book(sizes, seed, must_bind)
-  bad_sheets = sheets.filter(sheet => not sheet.job.good_spines().has(sheet.spine))
-  layouts = evaluate(lines.join("\n").lines()) catch refusal {
-    // The problems come sheet by sheet, with one for each step that's flagged.
-    var rest = refusal.problems[..]
-    for Sheet { job, spine, head, first_page, steps } in bad_sheets {
-      traces = rest.map(problem => [problem.line] + problem.uses.map(use => use.line))
-      count = traces.count(trace => steps.has(trace))
-      expect Set.of(traces[..count]).size == count
-      check_refusal(job, spine, head, rest[..count], first_page, steps)
-      rest = rest[count..]
+fn Writer.add_random_sheet(
+  edit self,
+  size: (Int, Int),
+  is_inside: Bool,
+  promise: Promise,
+) -> Sheet {
+  loop {
+    job = random_job(size.0, size.1, edit @rng)
+    spines = match promise {
+      :nothing => copy Heading.all[..]
+      :holds => job.good_spines()
+      :opens =>
+        job.good_spines().filter(spine => job.bad_joints(spine, heads_for(spine)[0]).is_empty())
     }
 
-    expect rest.is_empty()
-    return
+    if @rng.choice(spines) is some(spine) { return @add_sheet(job, spine, is_inside) }
+  }
+}
+
+// Tucks and gathers blank pages, and then numbers them. Returns the pages of each sheet.
+fn number_by_hand(sheets: [Sheet]) -> List<List<Int>> {
+  var owners = List<Int>(), center = 0
+  for index, sheet in sheets {
+    leaves = sheet.job.columns * sheet.job.rows
+    at = if sheet.is_inside { center } else { owners.size }
+    for _ in 0..2 * leaves { owners.insert(at, index) }
+    center = at + 2 * (leaves - leaves / 2)
   }
 
-  expect bad_sheets.is_empty()
-  output = draw(layouts)
+  var pages = List.filled(sheets.size, List<Int>())
+  for passed, owner in owners { pages[owner].push(passed + 1) }
+  pages
+}
+
+fn holds_another(sheets: [Sheet], index: Int) -> Bool {
+  sheets.get(index + 1) is some(next) and next.is_inside
+}
+
+// The problems come sheet by sheet, with one for each step that's flagged.
+fn check_problems(sheets: [Sheet], problems: [Problem]) {
+  pages = number_by_hand(sheets)
+  var rest = problems
+  for index, Sheet { job, spine, head, is_inside, steps } in sheets {
+    traces = rest.map(problem => [problem.line] + problem.uses.map(use => use.line))
+    count = traces.count(trace => steps.has(trace))
+    expect Set.of(traces[..count]).size == count
+    if not job.good_spines().has(spine) {
+      check_refusal(job, spine, head, rest[..count], pages[index], steps)
+    } else if is_inside or holds_another(sheets, index) {
+      joints = job.bad_joints(spine, head)
+      expect count == min(joints.size, 1)
+      if count > 0 { check_shut(joints, rest[0], pages[index], steps) }
+    } else {
+      expect count == 0
+    }
+
+    rest = rest[count..]
+  }
+
+  expect rest.is_empty()
+}
+
+// As in "1-8 and 21-28".
+fn describe_runs(pages: [Int]) -> Text {
+  starts = pages.filter(page => not pages.has(page - 1))
+  ends = pages.filter(page => not pages.has(page + 1))
+  List.filled_by(starts.size, index => "{starts[index]}-{ends[index]}").join(" and ")
+}
+
+fn check_drawing(sheets: [Sheet], output: Str) {
+  pages = number_by_hand(sheets)
   drawings = output.split_text("Sheet ").list()
   expect drawings.size == sheets.size + 1
-  for index, Sheet { job, spine, head, first_page, .. } in sheets {
-    pages = "pages {first_page}-{first_page + 2 * job.columns * job.rows - 1}"
-    drawn = drawings[index + 1]
-    expect drawn.starts_with("{index + 1}: {job.columns} x {job.rows} leaves, {pages}\n")
-    check_layout(job, spine, head, drawn, first_page)
+
+  // `pairs` has the leaves that are joined at the spine, in the section so far.
+  var outer = 0, pairs = List<(Int, Int)>()
+  for index, Sheet { job, spine, head, is_inside, .. } in sheets {
+    (drawn, section) = drawings[index + 1].cut_text("\nSection: ")
+    place = if is_inside { ", inside sheet {index}" } else { "" }
+    runs = describe_runs(pages[index])
+    expect drawn.starts_with(
+      "{index + 1}: {job.columns} x {job.rows} leaves, pages {runs}{place}\n"
+    )
+    if not is_inside {
+      outer = index
+      pairs.clear()
+    }
+
+    pairs.extend(check_layout(job, spine, head, drawn, pages[index]))
+    expect (section is not none) == (is_inside and not holds_another(sheets, index))
+    if section is some(text) {
+      // One line of stitches goes through every crease only if they all nest around it.
+      whole = pages[outer..index + 1].flat_map(each => copy each).sorted()
+      left = whole[whole.size / 2 - 1]
+      expect pairs.all(((a, b)) => a + b == 2 * left)
+      expect text.starts_with(
+        "sheets {outer + 1}-{index + 1}, pages {describe_runs(whole)}. Sew through spread {left}-{left + 1}.\n\n"
+      )
+    }
   }
+}
+
+// Returns whether the book got a layout.
+fn check_script(lines: [Text], sheets: [Sheet]) -> Bool {
+  layouts = evaluate(lines.join("\n").lines()) catch refusal {
+    check_problems(sheets, refusal.problems)
+    return false
+  }
+
+  check_problems(sheets, [])
+  check_drawing(sheets, draw(layouts))
+  true
+}
+
+// If it `may_tuck`, two sheets in three go inside the one before.
+fn check_book(sizes: [(Int, Int)], seed: u64, promise: Promise, may_tuck: Bool = false) -> Bool {
+  var writer = Writer { rng: random.new(seed) }, sheets = List<Sheet>()
+  for size in sizes {
+    is_inside = may_tuck and not sheets.is_empty() and writer.rng.below(3) > 0
+    sheets.push(writer.add_random_sheet(size, is_inside, promise))
+  }
+
+  check_script(writer.lines, sheets)
 }
 
 type Leaves = Int where 1 <= it <= 5
 type Sizes = List<(Leaves, Leaves)> where 1 <= it.size <= 5
 
+fn made_even(sizes: Sizes) -> List<(Int, Int)> {
+  sizes.map(((columns, rows)) => (columns + columns * rows % 2, Int(rows)))
+}
+
 test "a book of several sheets reads from its first page to its last" (sizes: Sizes, seed: u64) {
   set_time_limit(120s)
-  even_sizes = sizes.map(((columns, rows)) => (columns + columns * rows % 2, Int(rows)))
-  check_book(even_sizes, seed, must_bind: true)
+  expect check_book(made_even(sizes), seed, :holds)
 }
 
 test "with any spines, each sheet's loose pages are traced to their steps" (
@@ -152,10 +242,43 @@ test "with any spines, each sheet's loose pages are traced to their steps" (
   seed: u64,
 ) {
   set_time_limit(120s)
-  check_book(sizes.map(((columns, rows)) => (Int(columns), Int(rows))), seed, must_bind: false)
+  any_sizes = sizes.map(((columns, rows)) => (Int(columns), Int(rows)))
+  _ = check_book(any_sizes, seed, :nothing, may_tuck: each(false, true))
 }
 
 test "a long book reads right as its page numbers get wider" {
   set_time_limit(120s)
-  check_book(List.filled(45, (4, 3)), seed: 1, must_bind: true)
+  expect check_book(List.filled(45, (4, 3)), 1, :holds)
+  expect check_book(List.filled(45, (4, 3)), 1, :opens, may_tuck: true)
+}
+
+test "tucked sheets that open read in order, and one line of stitches holds them" (
+  sizes: Sizes,
+  seed: u64,
+) {
+  set_time_limit(120s)
+  expect check_book(made_even(sizes), seed, :opens, may_tuck: true)
+}
+
+test "each tucked sheet that doesn't open has its first bad fold flagged" (
+  sizes: Sizes,
+  seed: u64,
+) {
+  set_time_limit(120s)
+  _ = check_book(made_even(sizes), seed, :holds, may_tuck: true)
+}
+
+test "every folding of a small sheet goes inside another like it, or is refused" {
+  set_time_limit(120s)
+  (columns, rows) = each((2, 1), (1, 2), (2, 2), (3, 2), (2, 3), (4, 1), (1, 4))
+  var accepted = 0
+  for seed, job in every_folding(columns, rows) {
+    for spine in job.good_spines() {
+      var writer = Writer { rng: random.new(u64(seed)) }
+      sheets = [writer.add_sheet(job, spine, false), writer.add_sheet(job, spine, true)]
+      accepted += Int(check_script(writer.lines, sheets))
+    }
+  }
+
+  expect accepted > 0
 }

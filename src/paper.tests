@@ -155,3 +155,31 @@ pub fn Paper.stranding_fold(
   border = @border_toward(index, spine)
   Int(try history.find_where(paper => paper.is_at_a_crease(index, border)))
 }
+
+// Two leaves that are one piece of paper until it's trimmed, by their places in reading order.
+pub data Joint { places: (Int, Int), is_at_spine: Bool, fold: Int }
+
+// Each joint once, with the first fold in `history` after which its leaves were doubled up.
+pub fn Paper.joints(self, history: [Paper], spine: Heading, head: Heading) -> List<Joint> {
+  order = @reading_order(spine, head)
+  var joints = List<Joint>()
+  for place, index in order {
+    for at, border in @squares[index].borders {
+      partner = @partner(index, at) else continue
+      other = order.find(partner) else panic("every square is read")
+      if other < place { continue }
+      fold = history.find_where(paper => {
+        gap = paper.squares[index].center.plus(paper.squares[partner].center.times(-1))
+        gap.x == 0 and gap.y == 0
+      }) else panic("the paper is folded down to one square")
+
+      joints.push(Joint {
+        places: (place, other),
+        is_at_spine: border.outward == spine.vector(),
+        fold,
+      })
+    }
+  }
+
+  joints
+}

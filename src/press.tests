@@ -2,7 +2,7 @@
 import random
 import ./drawing { draw }
 import ./evaluate { evaluate }
-import ./paper { Heading, Paper }
+import ./paper { Heading, Joint, Paper }
 import ./problem { Problem }
 
 pub data Move { edge: Heading, flap: Int, is_over: Bool }
@@ -69,6 +69,16 @@ pub fn Job.good_spines(self) -> List<Heading> {
   Heading.all.filter(spine => not paper.conjugates(spine, heads_for(spine)[0]).has(none))
 }
 
+// The joints that keep the folded sheet from opening at its center.
+pub fn Job.bad_joints(self, spine: Heading, head: Heading) -> List<Joint> {
+  history = @history(Paper(@columns, @rows))
+  half = @columns * @rows / 2
+  history[history.size - 1].joints(history, spine, head).filter(joint => {
+    is_in_one_half = joint.places.0 / half == joint.places.1 / half
+    if joint.is_at_spine { is_in_one_half } else { not is_in_one_half }
+  })
+}
+
 pub fn heads_for(spine: Heading) -> List<Heading> {
   Heading.all.filter(head => (head.x == 0) != (spine.x == 0))
 }
@@ -92,7 +102,7 @@ fn drawn_rows(drawn: Str) -> List<List<(Int, Heading)>> {
 }
 
 // Each double line has to join two leaves that stay together, and each such pair needs one.
-fn check_spine_lines(drawn: Str, conjugates: [Int?], first_page: Int) {
+fn check_spine_lines(drawn: Str, conjugates: [Int?], pages: [Int]) {
   rows = drawn_rows(drawn)
   var pairs = List<(Int, Int)>(), row = 0
   for line in drawn.lines() {
@@ -108,11 +118,22 @@ fn check_spine_lines(drawn: Str, conjugates: [Int?], first_page: Int) {
   }
 
   expect pairs.size == conjugates.size
-  expect pairs.all(((a, b)) => conjugates[(a - first_page) / 2] == (b - first_page) / 2)
+  expect pairs.all(((a, b)) => conjugates[leaf_of(pages, a)] == leaf_of(pages, b))
 }
 
-// `drawn` is what's drawn for one sheet.
-pub fn check_layout(job: Job, spine: Heading, head: Heading, drawn: Str, first_page: Int) {
+fn leaf_of(pages: [Int], page: Int) -> Int {
+  (pages.find(page) else panic("another sheet's page")) / 2
+}
+
+// `drawn` is what's drawn for one sheet, which should have these `pages` of the book. Returns the
+// first pages of each two leaves that are joined at the spine.
+pub fn check_layout(
+  job: Job,
+  spine: Heading,
+  head: Heading,
+  drawn: Str,
+  pages: [Int],
+) -> List<(Int, Int)> {
   rows = drawn_rows(drawn)
   expect rows.size == 2 * job.rows and rows.all(row => row.size == job.columns)
 
@@ -120,21 +141,22 @@ pub fn check_layout(job: Job, spine: Heading, head: Heading, drawn: Str, first_p
   sheet.print_and_turn(rows[..job.rows])
   sheet.print_and_turn(rows[job.rows..])
   for move in job.moves { sheet.fold(move.edge, move.flap, move.is_over) }
-  expect sheet.read(spine, head)
-    == List.filled_by(2 * job.columns * job.rows, index => (first_page + index, true))
+  expect sheet.read(spine, head) == pages.map(page => (page, true))
 
   conjugates = sheet.conjugates(spine, head)
   expect not conjugates.has(none)
-  check_spine_lines(drawn, conjugates, first_page)
+  check_spine_lines(drawn, conjugates, pages)
 
-  var spreads = List<Text>()
+  var spreads = List<Text>(), pairs = List<(Int, Int)>()
   for place, conjugate in conjugates {
-    page = first_page + 2 * place + 1
+    page = pages[2 * place + 1]
     if conjugate == place + 1 { spreads.push("{page}-{page + 1}") }
+    if conjugate is some(other) { pairs.push((pages[2 * place], pages[2 * other])) }
   }
 
   expect drawn.contains("spreads: {spreads.join(", ")}\n") == (spreads.size > 1)
   expect drawn.contains("Sew through") == (spreads.size > 1)
+  pairs
 }
 
 // The pages in a note such as "Pages 1-4, 7-8 would fall out."
@@ -152,7 +174,7 @@ pub fn check_refusal(
   spine: Heading,
   head: Heading,
   problems: [Problem],
-  first_page: Int,
+  pages: [Int],
   steps: [List<Int>],
 ) {
   history = job.history(Paper(job.columns, job.rows))
@@ -161,7 +183,7 @@ pub fn check_refusal(
   for place, conjugate in folded.conjugates(spine, head) {
     if conjugate is not none { continue }
     step = steps[folded.stranding_fold(history, spine, head, place) else job.moves.size]
-    loose.extend([(first_page + 2 * place, step), (first_page + 2 * place + 1, step)])
+    loose.extend([(pages[2 * place], step), (pages[2 * place + 1], step)])
   }
 
   spines = job.good_spines().map(good => "`spine {good.name}`").join(" or ")
@@ -169,13 +191,13 @@ pub fn check_refusal(
   for problem in problems {
     loss =
       problem.notes().first_where(note => note.starts_with("Pages")) else panic("{problem.message}")
-    pages = pages_in(loss)
-    for page in pages {
+    lost = pages_in(loss)
+    for page in lost {
       flagged.push((page, [problem.line] + problem.uses.map(use => use.line)))
     }
 
     expect problem.message.ends_with(
-      " {(pages.size / 2).with_noun("leaf", "leaves")} would be loose"
+      " {(lost.size / 2).with_noun("leaf", "leaves")} would be loose"
     )
     expect problem.notes().has("With these folds, {spines} would hold every leaf.")
       == (spines != "")
@@ -185,19 +207,36 @@ pub fn check_refusal(
   expect flagged.sorted() == loose
 }
 
+// The problem has to flag the first fold that makes a bad joint, and name the earliest that it
+// makes.
+pub fn check_shut(joints: [Joint], problem: Problem, pages: [Int], steps: [List<Int>]) {
+  first = joints.min_by(joint => (joint.fold, joint.places.0)) else panic("the sheet opens")
+  expect [problem.line] + problem.uses.map(use => use.line) == steps[first.fold]
+  expect problem.message == "this fold keeps the sheet from opening at its center"
+  expect joints.any(joint => {
+    (a, b) = joint.places
+    place = if joint.is_at_spine { "at" } else { "away from" }
+    leaves = "pages {pages[2 * a]}-{pages[2 * a + 1]} to pages {pages[2 * b]}-{pages[2 * b + 1]}"
+    joint.fold == first.fold
+      and a == first.places.0
+      and problem.notes()[0].starts_with("It makes a crease {place} the spine that joins {leaves},")
+  })
+}
+
 // Tries each spine with each head.
 fn check_job(job: Job) {
   steps = List.filled_by(job.moves.size + 1, index => List.filled(1, index + 2))
+  pages = List.filled_by(2 * job.columns * job.rows, index => index + 1)
   var accepted = 0
   for spine in Heading.all {
     for head in heads_for(spine) {
       script = job.script(spine, head)
       layouts = evaluate(script.lines()) catch refusal {
-        check_refusal(job, spine, head, refusal.problems, first_page: 1, steps: steps)
+        check_refusal(job, spine, head, refusal.problems, pages, steps)
         continue
       }
 
-      check_layout(job, spine, head, draw(layouts), first_page: 1)
+      _ = check_layout(job, spine, head, draw(layouts), pages)
       accepted += 1
     }
   }
@@ -205,22 +244,24 @@ fn check_job(job: Job) {
   expect (accepted > 0) == (job.columns * job.rows % 2 == 0)
 }
 
-fn check_every_folding(job: Job) {
-  choices = job.choices()
-  if choices.is_empty() { return check_job(job) }
+fn Job.endings(self) -> List<Job> {
+  choices = @choices()
+  if choices.is_empty() { return [self] }
 
-  for move in choices {
-    var next = copy job
+  choices.flat_map(move => {
+    var next = copy self
     next.add(move)
-    check_every_folding(next)
-  }
+    next.endings()
+  })
 }
+
+pub fn every_folding(columns: Int, rows: Int) -> List<Job> { Job(columns, rows).endings() }
 
 test "every folding of a small sheet reads right, or has its loose leaves flagged" {
   set_time_limit(120s)
   (columns, rows) =
     each((1, 1), (2, 1), (1, 2), (3, 1), (1, 3), (2, 2), (3, 2), (2, 3), (4, 1), (1, 4))
-  check_every_folding(Job(columns, rows))
+  for job in every_folding(columns, rows) { check_job(job) }
 }
 
 type Leaves = Int where 1 <= it <= 8
