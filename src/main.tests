@@ -593,3 +593,14 @@ test "the examples give a layout, apart from the gate fold" with scenarios {
     }
   })
 }
+
+test "the booklet is one section, with the pages that its comments give" with scenarios {
+  with_tool(() => {
+    (_, script) =
+      examples.first_where(((name, _)) => name == "booklet.fold") else panic("no booklet")
+    write_file("booklet.fold", script)
+    stdout = run_command("booklet.fold").stdout
+    expect stdout.starts_with("Sheet 1: 2 x 1 leaves, pages 1-2 and 15-16\n")
+    expect stdout.contains("\nSection: sheets 1-3, pages 1-16. Sew through spread 8-9.\n")
+  })
+}

@@ -73,3 +73,21 @@ awk 'BEGIN {
 expect_exit 0 "$PROGRAM" long.fold
 grep '^│' out | LC_ALL=C tr -cs '0-9' '\n' | grep . | sort -n > pages
 seq 160000 | cmp - pages
+
+# So does one whose sheets are each tucked into the one before.
+awk '/^sheet/ && sheets++ { $0 = $0 " inside" } { print }' long.fold > tucked.fold
+expect_exit 0 "$PROGRAM" tucked.fold
+grep '^│' out | LC_ALL=C tr -cs '0-9' '\n' | grep . | sort -n > pages
+seq 160000 | cmp - pages
+expect_text out 'Section: sheets 1-20000, pages 1-160000. Sew through spread 80000-80001.'
+
+# If none of them opens, each is flagged.
+sed 's/^spine left/spine top/' tucked.fold > shut.fold
+expect_exit 1 "$PROGRAM" shut.fold
+[ "$(grep -c '^shut.fold:2: error: this fold keeps the sheet from opening' err)" = 20000 ]
+[ ! -s out ]
+
+# The sheet of 512 x 512 opens at its center.
+printf 'sheet 2 x 1 inside\nfold left under right\nspine left\n' | cat large.fold - > holder.fold
+expect_exit 0 "$PROGRAM" holder.fold
+expect_text out 'Section: sheets 1-2, pages 1-524292. Sew through spread 262146-262147.'
