@@ -1,7 +1,8 @@
 // What it means for a book of several sheets to have each page once, and why it does. This holds
 // only claims and proofs.
-import ./layout { Layout, Spot, has_no_missing_page, has_no_stray_page, number_at }
-import ./paging { is_paginated }
+import ./layout { Layout, Spot, has_no_missing_page, has_no_stray_page, number_at, prints }
+import ./paging { is_paginated, leaf_with }
+import ./sections { are_in_reading_order, pages_fit_together, some_sheet_has }
 
 spec fn page_count(layouts: [Layout]) -> Int {
   layouts.sum(layout => 2 * layout.sheet.columns * layout.sheet.rows)
@@ -50,4 +51,27 @@ pub proof fn sheets_make_a_book(layouts: [Layout]) {
 
   require is_paginated(layouts.map(layout => layout.paging))
   claim has_each_page_once(layouts)
+  claim are_in_reading_order(layouts.map(layout => layout.paging))
+
+  pagings = layouts.map(layout => layout.paging)
+  pages_fit_together(pagings)
+  prove page_count(layouts) == paging.page_count(pagings)
+  prove every page in 1..page_count(layouts) + 1 {
+    any layout in layouts { prints(layout, page) }
+  } by {
+    prove some_sheet_has(pagings, page)
+    if pagings.find_where(each => leaf_with(each, page) is not none) is some(index) {
+      prove prints(layouts[index], page)
+    }
+  }
+
+  prove prints_every_page(layouts)
+  prove every index, layout in layouts {
+    every spot: Spot {
+      if number_at(layout, spot) is some(page) { leaf_with(pagings[index], page) is not none }
+    }
+  }
+
+  prove prints_no_other_page(layouts)
+  prove repeats_no_page(layouts)
 }

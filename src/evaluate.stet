@@ -10,6 +10,7 @@ import ./loose { explain_loose_leaves, lists_every_loose_page, lists_only_its_ow
 import ./opening { flags_first_bad_crease, opening_problem, opens_at_center }
 import ./problem { Problem }
 import ./script { Script, Sequence, SheetPlan, can_run, parse }
+import ./sections { are_in_reading_order }
 import ./stack { stack_after }
 
 // One bad sheet spoils the book, so a refusal comes with no layout at all.
@@ -95,13 +96,14 @@ spec fn can_all_be_bound(script: Script) -> Bool {
   every plan in script.sheets { can_be_bound(script.sequences, plan) }
 }
 
-// No sheet is dropped, each has its own layout, and together they have each page once.
+// No sheet is dropped, each has its own layout, and together they have each page once, in order.
 spec fn is_book_of(layouts: [Layout], script: Script) -> Bool {
   layouts.size == script.sheets.size
     and (every index, layout in layouts {
       is_layout_of(layout, script.sequences, script.sheets[index])
     })
     and has_each_page_once(layouts)
+    and are_in_reading_order(layouts.map(layout => layout.paging))
 }
 
 // Returns a layout for each sheet, or fails with a Refusal that has the problems of them all.

@@ -2,7 +2,7 @@
 import ./binding { Binding, Signature, cut_edge_at_spine, is_held }
 import ./bundle { Leaf, Panel, flat_line, is_within, line_of, shift_parity }
 import ./geometry { Axis, Edge, Extent }
-import ./paging { Paging, book_page, leaf_with }
+import ./paging { Paging, book_page, end_of, leaf_with }
 
 // The back is always seen as it lies after the sheet is turned over from left to right.
 pub type Side = front | back
@@ -211,7 +211,7 @@ pub spec fn has_no_stray_page(layout: Layout) -> Bool {
 
 // Each of the sheet's own pages is printed somewhere on it.
 pub spec fn has_no_missing_page(layout: Layout) -> Bool {
-  every page: Int {
+  every page in layout.paging.first_page..end_of(layout.paging) {
     if leaf_with(layout.paging, page) is not none { prints(layout, page) }
   }
 }
@@ -224,7 +224,7 @@ proof fn reading_finds_every_page(layout: Layout, stack: [Leaf], binding: Bindin
   require reads_in_order(layout, stack, binding), stack.size == layout.paging.leaf_count
   claim has_no_missing_page(layout)
 
-  prove every page: Int {
+  prove every page in layout.paging.first_page..end_of(layout.paging) {
     if leaf_with(layout.paging, page) is not none { prints(layout, page) }
   } by {
     index = leaf_with(layout.paging, page) else 0

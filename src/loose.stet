@@ -5,7 +5,7 @@ import ./creases { responsible_step }
 import ./folding { flags_step }
 import ./geometry { Edge, Fold, can_fold, one_leaf }
 import ./layout { leaf_in_book, leaf_index }
-import ./paging { Paging, leaf_with }
+import ./paging { Paging, book_page, end_of, leaf_with }
 import ./problem { PageRange, Problem, includes }
 import ./script { Sequence, SheetPlan, can_run }
 import ./walk { locate_fold, written_out }
@@ -47,7 +47,7 @@ pub spec fn lists_every_loose_page(
   folds: [Fold],
   stack: [Leaf],
 ) -> Bool {
-  every page: Int {
+  every page in plan.paging.first_page..end_of(plan.paging) {
     if blame_for_page(plan, folds, stack, page) is some(step) {
       any problem in problems {
         includes(problem.loose_pages, page) and flags_step(problem, sequences, plan, step)
@@ -72,9 +72,16 @@ pub spec fn lists_only_its_own_pages(
 }
 
 spec fn are_pages_of(ranges: [PageRange], paging: Paging, leaf_indexes: [Int]) -> Bool {
-  ranges.is_empty() == leaf_indexes.is_empty() and every page: Int {
-    includes(ranges, page) == (leaf_with(paging, page) is some(index) and leaf_indexes.has(index))
-  }
+  ranges.is_empty() == leaf_indexes.is_empty()
+    and (every index in leaf_indexes {
+      includes(ranges, book_page(paging, 2 * index))
+        and includes(ranges, book_page(paging, 2 * index + 1))
+    })
+    and every page: Int {
+      if includes(ranges, page) {
+        leaf_with(paging, page) is some(index) and leaf_indexes.has(index)
+      }
+    }
 }
 
 // The pages of the leaves at these places in the book.

@@ -90,11 +90,33 @@ fn find_bad_creases(signature: Signature) -> List<Crease> {
 
   leaf_count = signature.bundle.leaves.size
   var indexes = Map<Panel, Int>()
-  for index in 0..leaf_count { indexes[leaf_at(signature, index).panel] = index }
+  spec stack = signature.bundle.leaves
+  spec binding = signature.binding
+  for index in 0..leaf_count {
+    invariant every panel, i in indexes {
+      leaf_in_book(stack, binding, i) is some(leaf) and leaf.panel == panel
+    }
+
+    invariant every i in 0..index {
+      leaf_in_book(stack, binding, i) is some(leaf) and indexes.get(leaf.panel) == i
+    }
+
+    indexes[leaf_at(signature, index).panel] = index
+  }
 
   var creases = List<Crease>()
   for earlier in 0..leaf_count {
-    for edge in Edge.all {
+    invariant every crease: Crease {
+      creases.has(crease) == (crease.earlier < earlier and is_bad_crease(stack, binding, crease))
+    }
+
+    for done, edge in Edge.all {
+      invariant every crease: Crease {
+        creases.has(crease)
+          == ((crease.earlier < earlier or (crease.earlier == earlier and Int(crease.edge) < done))
+            and is_bad_crease(stack, binding, crease))
+      }
+
       later = indexes.get(leaf_at(signature, earlier).panel.neighbor(edge)) else continue
       crease = Crease { earlier, later, edge }
       joins_halves = 2 * earlier < leaf_count <= 2 * later

@@ -20,6 +20,16 @@ pub spec fn book_page(paging: Paging, passed: Int) -> Int {
   paging.first_page + passed + if is_early { 0 } else { paging.pages_inside }
 }
 
+// The last page of a sheet's first half.
+pub spec fn center_of(paging: Paging) -> Int {
+  book_page(paging, 2 * ((paging.leaf_count - 1) / 2) + 1)
+}
+
+// The page after a sheet and all that's inside it.
+pub spec fn end_of(paging: Paging) -> Int {
+  paging.first_page + 2 * paging.leaf_count + paging.pages_inside
+}
+
 // The leaf that has this page of the book, or none if it's another sheet's.
 pub spec fn leaf_with(paging: Paging, page: Int) -> Int? {
   claim if result is some(index) {
@@ -44,8 +54,11 @@ pub fn Paging.page_of(self, index: Int) -> Int {
   @first_page + 2 * index + if index < @first_half() { 0 } else { @pages_inside }
 }
 
-// The last page of the first half.
-pub fn Paging.center(self) -> Int { @first_page + (2 * @first_half() - 1) }
+pub fn Paging.center(self) -> Int {
+  claim result == center_of(self)
+
+  @first_page + (2 * @first_half() - 1)
+}
 
 // The highest page of the sheet, if it has a second half.
 pub fn Paging.last_page(self) -> Int { @first_page + (2 * @leaf_count + @pages_inside - 1) }
@@ -60,7 +73,7 @@ spec fn starts_right(pagings: [Paging], index: Int) -> Bool {
   paging = pagings.get(index) else return false
   if paging.is_inside {
     outer = pagings.get(index - 1) else return false
-    paging.first_page == outer.first_page + 2 * ((outer.leaf_count + 1) / 2)
+    paging.first_page == center_of(outer) + 1
   } else {
     paging.first_page == page_count(pagings[..index]) + 1
   }
@@ -94,6 +107,16 @@ pub fn paginate(sheets: [Unnumbered]) -> List<Paging> {
 
   var pages_inside: List<Size> = List.filled(sheets.size, 0)
   for index in reverse 1..sheets.size {
+    invariant pages_inside.size == sheets.size
+    invariant every i in 0..sheets.size {
+      pages_inside[i]
+        == if index <= i + 1 < sheets.size and sheets[i + 1].is_inside {
+          2 * sheets[i + 1].leaf_count + pages_inside[i + 1]
+        } else {
+          0
+        }
+    }
+
     if sheets[index].is_inside {
       pages_inside[index - 1] = 2 * sheets[index].leaf_count + pages_inside[index]
     }
@@ -101,6 +124,15 @@ pub fn paginate(sheets: [Unnumbered]) -> List<Paging> {
 
   var pagings = List<Paging>(), pages_so_far = 0
   for index, Unnumbered { leaf_count, is_inside } in sheets {
+    invariant pagings.size == index and pages_so_far == page_count(pagings)
+    invariant every i in 0..index {
+      pagings[i].leaf_count == sheets[i].leaf_count
+        and pagings[i].is_inside == sheets[i].is_inside
+        and pagings[i].pages_inside == pages_inside[i]
+    }
+
+    invariant every i in 0..index { starts_right(pagings, i) }
+
     first_page = 1 + if is_inside { pagings[index - 1].center() } else { pages_so_far }
     pagings.push(Paging { first_page, leaf_count, pages_inside: pages_inside[index], is_inside })
     pages_so_far += 2 * leaf_count
