@@ -7,10 +7,13 @@ import ./layout {
   Layout, has_no_missing_page, has_no_stray_page, impose, marks_the_spine, reads_in_order,
 }
 import ./loose { explain_loose_leaves, lists_every_loose_page, lists_only_its_own_pages }
-import ./opening { flags_first_bad_crease, opening_problem, opens_at_center }
+import ./opening {
+  flags_first_bad_crease, open_sheet_is_sewn, opening_problem, opens_at_center, sews_every_leaf,
+}
+import ./paging { center_of }
 import ./problem { Problem }
 import ./script { Script, Sequence, SheetPlan, can_run, parse }
-import ./sections { are_in_reading_order }
+import ./sections { are_in_reading_order, is_tucked_into, sheets_nest_or_follow }
 import ./stack { stack_after }
 
 // One bad sheet spoils the book, so a refusal comes with no layout at all.
@@ -39,6 +42,7 @@ spec fn is_layout_of(layout: Layout, sequences: [Sequence], plan: SheetPlan) -> 
   stack = scripted_stack(sequences, plan)
   layout.sheet == plan.sheet
     and layout.paging == plan.paging
+    and stack.size == plan.paging.leaf_count
     and reads_in_order(layout, stack, plan.binding)
     and has_no_stray_page(layout)
     and has_no_missing_page(layout)
@@ -106,10 +110,64 @@ spec fn is_book_of(layouts: [Layout], script: Script) -> Bool {
     and are_in_reading_order(layouts.map(layout => layout.paging))
 }
 
+// Stitches through the center of a section's innermost sheet hold every leaf of that section.
+spec fn is_sewn_together(script: Script) -> Bool {
+  every inner in 0..script.sheets.size {
+    every index in 0..script.sheets.size { is_sewn_with(script, index, inner) }
+  }
+}
+
+spec fn is_sewn_with(script: Script, index: Int, inner: Int) -> Bool {
+  require 0 <= index < script.sheets.size, 0 <= inner < script.sheets.size
+
+  pagings = script.sheets.map(each => each.paging)
+  plan = script.sheets[index]
+  is_innermost = pagings[inner].is_inside and pagings[inner].pages_inside == 0
+  if is_innermost and (index == inner or is_tucked_into(pagings, inner, index)) {
+    sews_every_leaf(
+      scripted_stack(script.sequences, plan),
+      plan.binding,
+      plan.paging,
+      center_of(pagings[inner]),
+    )
+  } else {
+    true
+  }
+}
+
+proof fn stitches_hold_every_leaf(script: Script) {
+  require can_all_be_bound(script)
+  require every plan in script.sheets {
+    scripted_stack(script.sequences, plan).size == plan.paging.leaf_count
+  }
+
+  claim is_sewn_together(script)
+
+  pagings = script.sheets.map(each => each.paging)
+  prove every inner in 0..script.sheets.size {
+    every index in 0..script.sheets.size { is_sewn_with(script, index, inner) }
+  } by {
+    plan = script.sheets[index]
+    if pagings[inner].is_inside
+        and pagings[inner].pages_inside == 0
+        and (index == inner or is_tucked_into(pagings, inner, index)) {
+      if index != inner { sheets_nest_or_follow(pagings, index, inner) }
+      prove can_be_bound(script.sequences, plan)
+      open_sheet_is_sewn(
+        scripted_stack(script.sequences, plan),
+        plan.binding,
+        plan.paging,
+        center_of(pagings[inner]),
+      )
+    }
+  }
+}
+
 // Returns a layout for each sheet, or fails with a Refusal that has the problems of them all.
 pub fn evaluate(source: [Str]) -> List<Layout> {
   claim succeeds == (parse(source) returns script and can_all_be_bound(script))
   claim if succeeds { parse(source) returns script and is_book_of(result, script) }
+  claim if succeeds { parse(source) returns script and is_sewn_together(script) }
   claim if fails refusal {
     if parse(source) returns script {
       is_refusal_of(refusal.problems, script.sequences, script.sheets)
@@ -132,7 +190,7 @@ spec fn is_refusal_of(problems: [Problem], sequences: [Sequence], sheets: [Sheet
 
 fn lay_out_all(parsed: Script) -> List<Layout> {
   claim succeeds == can_all_be_bound(parsed)
-  claim if succeeds { is_book_of(result, parsed) }
+  claim if succeeds { is_book_of(result, parsed) and is_sewn_together(parsed) }
   claim if fails refusal {
     is_refusal_of(refusal.problems, parsed.sequences, parsed.sheets)
   }
@@ -162,6 +220,7 @@ fn lay_out_all(parsed: Script) -> List<Layout> {
 
   if layouts.size < parsed.sheets.size { fail Refusal { problems } }
   proof sheets_make_a_book(layouts)
+  proof stitches_hold_every_leaf(parsed)
   layouts
 }
 

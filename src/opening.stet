@@ -3,13 +3,13 @@
 // Once a sheet is down to one leaf in size, there's a crease between any two leaves that were
 // neighbors on the flat sheet. Those at the spine have to go around the center, so that stitches
 // there hold them. Any other that did would keep the center shut.
-import ./binding { Binding, Signature, adjoins, are_joined_at }
+import ./binding { Binding, Signature, adjoins, are_joined_at, holds_every_leaf }
 import ./bundle { Leaf, Panel, flat_line }
 import ./creases { creasing_step, creases_after_fold, is_crease, place_of }
 import ./folding { flags_step }
 import ./geometry { Axis, Edge, Extent, Fold, can_fold, extent_after }
 import ./layout { leaf_in_book, leaf_index }
-import ./paging { book_page, is_in_first_half }
+import ./paging { Paging, book_page, center_of, is_in_first_half }
 import ./problem { JoinedLeaves, Problem }
 import ./script { Sequence, SheetPlan, can_run }
 import ./walk { locate_fold }
@@ -32,6 +32,63 @@ pub spec fn is_bad_crease(stack: [Leaf], binding: Binding, crease: Crease) -> Bo
 
 pub spec fn opens_at_center(stack: [Leaf], binding: Binding) -> Bool {
   every crease: Crease { not is_bad_crease(stack, binding, crease) }
+}
+
+// Whether these two leaves are joined by a crease at the spine that goes around the spread after
+// `left_page`, so that stitches through that spread go through the crease too.
+spec fn are_sewn(
+  stack: [Leaf],
+  binding: Binding,
+  paging: Paging,
+  left_page: Int,
+  index: Int,
+  other: Int,
+) -> Bool {
+  a = leaf_in_book(stack, binding, index) else return false
+  b = leaf_in_book(stack, binding, other) else return false
+  are_joined_at(binding.spine, a, b)
+    and book_page(paging, 2 * min(index, other) + 1)
+      <= left_page
+      < book_page(paging, 2 * max(index, other))
+}
+
+pub spec fn sews_every_leaf(
+  stack: [Leaf],
+  binding: Binding,
+  paging: Paging,
+  left_page: Int,
+) -> Bool {
+  every index in 0..stack.size {
+    any other in 0..stack.size { are_sewn(stack, binding, paging, left_page, index, other) }
+  }
+}
+
+// Any spread at the sheet's center will do, whether it's the sheet's own or one inside it.
+pub proof fn open_sheet_is_sewn(stack: [Leaf], binding: Binding, paging: Paging, left_page: Int) {
+  require holds_every_leaf(stack, binding.spine), opens_at_center(stack, binding)
+  require paging.leaf_count == stack.size, 0 <= left_page - center_of(paging) <= paging.pages_inside
+  claim sews_every_leaf(stack, binding, paging, left_page)
+
+  prove every index in 0..stack.size {
+    any other in 0..stack.size { are_sewn(stack, binding, paging, left_page, index, other) }
+  } by {
+    a = stack[leaf_index(binding, stack.size, index)]
+    prove leaf_in_book(stack, binding, index) == a
+    if stack.find_where(b => are_joined_at(binding.spine, a, b)) is some(depth) {
+      other = leaf_index(binding, stack.size, depth)
+      prove leaf_in_book(stack, binding, other) == stack[depth]
+      earlier = min(index, other)
+      later = max(index, other)
+      prove not is_bad_crease(stack, binding, Crease { earlier, later, edge: binding.spine })
+      prove not is_bad_crease(stack, binding, Crease {
+        earlier,
+        later,
+        edge: binding.spine.opposite(),
+      })
+
+      prove are_sewn(stack, binding, paging, left_page, index, other)
+    }
+  }
 }
 
 // The index of the fold that makes a crease. `stack` is the plan's sheet after its `folds`.
