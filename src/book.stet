@@ -1,8 +1,8 @@
 // What it means for a book of several sheets to have each page once, and why it does. This holds
 // only claims and proofs.
-import ./layout { Layout, Spot, has_no_missing_page, has_no_stray_page, number_at, prints }
+import ./layout { Layout, Spot, has_no_missing_page, has_no_stray_page, number_at }
 import ./paging { is_paginated, leaf_with }
-import ./sections { are_in_reading_order, pages_fit_together, some_sheet_has }
+import ./sections { are_in_reading_order, pages_fit_together }
 
 spec fn page_count(layouts: [Layout]) -> Int {
   layouts.sum(layout => 2 * layout.sheet.columns * layout.sheet.rows)
@@ -56,14 +56,6 @@ pub proof fn sheets_make_a_book(layouts: [Layout]) {
   pagings = layouts.map(layout => layout.paging)
   pages_fit_together(pagings)
   prove page_count(layouts) == paging.page_count(pagings)
-  prove every page in 1..page_count(layouts) + 1 {
-    any layout in layouts { prints(layout, page) }
-  } by {
-    prove some_sheet_has(pagings, page)
-    if pagings.find_where(each => leaf_with(each, page) is not none) is some(index) {
-      prove prints(layouts[index], page)
-    }
-  }
 
   prove prints_every_page(layouts)
   prove every index, layout in layouts {
@@ -73,5 +65,7 @@ pub proof fn sheets_make_a_book(layouts: [Layout]) {
   }
 
   prove prints_no_other_page(layouts)
+
+  // Each sheet's pages come strictly before or after another's, so no two sheets share one.
   prove repeats_no_page(layouts)
 }

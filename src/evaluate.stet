@@ -152,7 +152,6 @@ proof fn stitches_hold_every_leaf(script: Script) {
         and pagings[inner].pages_inside == 0
         and (index == inner or is_tucked_into(pagings, inner, index)) {
       if index != inner { sheets_nest_or_follow(pagings, index, inner) }
-      prove can_be_bound(script.sequences, plan)
       open_sheet_is_sewn(
         scripted_stack(script.sequences, plan),
         plan.binding,

@@ -216,7 +216,7 @@ pub spec fn has_no_missing_page(layout: Layout) -> Bool {
   }
 }
 
-pub spec fn prints(layout: Layout, page: Int) -> Bool {
+spec fn prints(layout: Layout, page: Int) -> Bool {
   any spot: Spot { number_at(layout, spot) is some(number) and number == page }
 }
 

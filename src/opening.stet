@@ -194,8 +194,9 @@ fn fold_that_creases(sheet: Extent, folds: [Fold], axis: Axis, line: Int) -> Siz
   for index, fold in folds {
     invariant extent == extent_after(sheet, folds[..index])
     invariant place == place_of(sheet, folds[..index], axis, line)
+
+    // No fold so far has creased the line.
     invariant not is_crease(sheet, folds[..index], axis, line)
-    invariant index <= creasing_step(sheet, folds, axis, line)
 
     prove folds[..index + 1] == folds[..index] + [fold]
     proof creases_after_fold(sheet, folds[..index], fold, axis)

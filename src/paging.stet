@@ -107,7 +107,6 @@ pub fn paginate(sheets: [Unnumbered]) -> List<Paging> {
 
   var pages_inside: List<Size> = List.filled(sheets.size, 0)
   for index in reverse 1..sheets.size {
-    invariant pages_inside.size == sheets.size
     invariant every i in 0..sheets.size {
       pages_inside[i]
         == if index <= i + 1 < sheets.size and sheets[i + 1].is_inside {

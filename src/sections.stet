@@ -59,7 +59,8 @@ pub proof fn pages_fit_together(pagings: [Paging]) {
   prove every index in 0..pagings.size {
     1 <= pagings[index].first_page and end_of(pagings[index]) <= page_count(pagings) + 1
   } by {
-    starts_in_time(pagings, index)
+    // A sheet ends no later than its section does, and that ends no later than the book.
+    ends_within_its_section(pagings, index)
     section_ends_by(pagings, index, pagings.size)
   }
 
@@ -82,23 +83,21 @@ pub proof fn sheets_nest_or_follow(pagings: [Paging], earlier: Int, later: Int) 
   decreases later
 
   if not pagings[later].is_inside {
-    starts_in_time(pagings, earlier)
+    ends_within_its_section(pagings, earlier)
     section_ends_by(pagings, earlier, later)
   } else if earlier < later - 1 {
     sheets_nest_or_follow(pagings, earlier, later - 1)
   }
 }
 
-proof fn starts_in_time(pagings: [Paging], index: Int) {
+// A sheet lies between page 1 and the end of its section.
+proof fn ends_within_its_section(pagings: [Paging], index: Int) {
   require is_paginated(pagings), 0 <= index < pagings.size
   claim 1 <= pagings[index].first_page
     and end_of(pagings[index]) <= pages_through(pagings, index) + 1
   decreases index
 
-  prove page_count(pagings[..index + 1])
-    == page_count(pagings[..index]) + 2 * pagings[index].leaf_count
-
-  if index > 0 { starts_in_time(pagings, index - 1) }
+  if index > 0 { ends_within_its_section(pagings, index - 1) }
 }
 
 // `next` is the start of a later section, or the end of the book.
@@ -108,11 +107,7 @@ proof fn section_ends_by(pagings: [Paging], index: Int, next: Int) {
   claim pages_through(pagings, index) <= page_count(pagings[..next])
   decreases next - index
 
-  if index + 1 < next {
-    section_ends_by(pagings, index + 1, next)
-    prove page_count(pagings[..index + 2])
-      == page_count(pagings[..index + 1]) + 2 * pagings[index + 1].leaf_count
-  }
+  if index + 1 < next { section_ends_by(pagings, index + 1, next) }
 }
 
 proof fn inner_sheets_fill_the_gap(pagings: [Paging], index: Int, page: Int) {
@@ -130,9 +125,6 @@ proof fn sections_leave_no_gap(pagings: [Paging], index: Int, page: Int) {
     1 <= page <= pages_through(pagings, index)
   claim some_sheet_has(pagings, page)
   decreases index
-
-  prove page_count(pagings[..index + 1])
-    == page_count(pagings[..index]) + 2 * pagings[index].leaf_count
 
   if pagings[index].is_inside or page <= page_count(pagings[..index]) {
     sections_leave_no_gap(pagings, index - 1, page)
