@@ -239,6 +239,21 @@ pub fn opening_problem(
   makers = creases.map(crease => fold_that_makes(plan, folds, signature, crease))
   first = try makers.find_min_by(maker => maker)
   crease = creases[first]
+
+  // This crease is a bad one, and no bad one is made before it.
+  spec stack = signature.bundle.leaves
+  prove creases.has(crease) and is_bad_crease(stack, plan.binding, crease)
+
+  // That's because each bad crease is in the list, with its fold at the same place in `makers`.
+  prove every other: Crease {
+    if is_bad_crease(stack, plan.binding, other) {
+      makers[first] <= maker_of(plan, folds, stack, other)
+    }
+  } by {
+    prove creases.has(other)
+    if creases.find(other) is some(at) { prove makers[at] == maker_of(plan, folds, stack, other) }
+  }
+
   (line, uses) = locate_fold(sequences, plan.steps, makers[first])
   Problem {
     line,
