@@ -1,7 +1,7 @@
 // What it means for a book of several sheets to have each page once, and why it does. This holds
 // only claims and proofs.
 import ./layout { Layout, Spot, has_no_missing_page, has_no_stray_page, number_at }
-import ./paging { is_paginated, leaf_with }
+import ./paging { is_paginated }
 import ./sections { are_in_reading_order, pages_fit_together }
 
 spec fn page_count(layouts: [Layout]) -> Int {
@@ -58,12 +58,6 @@ pub proof fn sheets_make_a_book(layouts: [Layout]) {
   prove page_count(layouts) == paging.page_count(pagings)
 
   prove prints_every_page(layouts)
-  prove every index, layout in layouts {
-    every spot: Spot {
-      if number_at(layout, spot) is some(page) { leaf_with(pagings[index], page) is not none }
-    }
-  }
-
   prove prints_no_other_page(layouts)
 
   // Each sheet's pages come strictly before or after another's, so no two sheets share one.
