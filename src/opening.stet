@@ -236,12 +236,21 @@ pub fn opening_problem(
   }
 
   creases = find_bad_creases(signature)
-  makers = creases.map(crease => fold_that_makes(plan, folds, signature, crease))
+  spec stack = signature.bundle.leaves
+  var makers = List<Size>()
+  for done, each_crease in creases {
+    invariant makers.size == done
+    invariant every i in 0..done {
+      makers[i] < folds.size and makers[i] == maker_of(plan, folds, stack, creases[i])
+    }
+
+    makers.push(fold_that_makes(plan, folds, signature, each_crease))
+  }
+
   first = try makers.find_min_by(maker => maker)
   crease = creases[first]
 
   // This crease is a bad one, and no bad one is made before it.
-  spec stack = signature.bundle.leaves
   prove creases.has(crease) and is_bad_crease(stack, plan.binding, crease)
 
   // That's because each bad crease is in the list, with its fold at the same place in `makers`.
