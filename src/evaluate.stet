@@ -10,13 +10,13 @@ import ./loose { explain_loose_leaves, lists_every_loose_page, lists_only_its_ow
 import ./opening {
   flags_first_bad_crease, open_sheet_is_sewn, opening_problem, opens_at_center, sews_every_leaf,
 }
-import ./paging { center_of }
+import ./paging { Paging, center_of }
 import ./problem { Problem }
 import ./script { Script, Sequence, SheetPlan, can_run, parse }
 import ./sections { are_in_reading_order, is_tucked_into, sheets_nest_or_follow }
 import ./stack { stack_after }
 
-// One bad sheet spoils the book, so a refusal comes with no layout at all.
+// One bad sheet spoils its section and the book, so a refusal comes with no layout at all.
 pub type Refusal { pub readonly problems: List<Problem> }
   claim not @problems.is_empty()
 
@@ -177,6 +177,34 @@ pub fn evaluate(source: [Str]) -> List<Layout> {
   lay_out_all(parsed)
 }
 
+// A sheet with its place in the book. `outer` is the index of its section's first sheet.
+pub data PlacedSheet { layout: Layout, index: Size, outer: Size, outer_paging: Paging }
+
+pub data NoSuchSheet { sheet_count: Size }
+
+// The indexes of the first and last sheets of this sheet's section.
+fn section_around(sheets: [SheetPlan], index: Size) -> (Size, Size) {
+  var outer = index, inner = index
+  while sheets[outer].paging.is_inside { outer -= 1 }
+  while sheets[inner].paging.holds_another() { inner += 1 }
+  (outer, inner)
+}
+
+// Returns the sheet with this number, counted from 1. It's sewn together with the rest of its
+// section, so a Refusal has the problems of all those sheets. No other sheet is folded.
+pub fn evaluate_sheet(source: [Str], number: Int) -> PlacedSheet {
+  parsed = parse(source) catch problem { fail Refusal { problems: [problem] } }
+  if not (1 <= number <= parsed.sheets.size) {
+    fail NoSuchSheet { sheet_count: parsed.sheets.size }
+  }
+
+  index = number - 1
+  (outer, inner) = section_around(parsed.sheets, index)
+  var layouts = lay_out_sheets(parsed.sequences, parsed.sheets[outer..inner + 1])
+  layout = layouts.swap_remove(index - outer)
+  PlacedSheet { layout, index, outer, outer_paging: parsed.sheets[outer].paging }
+}
+
 // Whether these are the problems of all the sheets that can't be bound, and no others.
 spec fn is_refusal_of(problems: [Problem], sequences: [Sequence], sheets: [SheetPlan]) -> Bool {
   (every plan in sheets {
@@ -194,32 +222,39 @@ fn lay_out_all(parsed: Script) -> List<Layout> {
     is_refusal_of(refusal.problems, parsed.sequences, parsed.sheets)
   }
 
+  layouts = lay_out_sheets(parsed.sequences, parsed.sheets)
+  proof sheets_make_a_book(layouts)
+  proof stitches_hold_every_leaf(parsed)
+  layouts
+}
+
+fn lay_out_sheets(sequences: [Sequence], sheets: [SheetPlan]) -> List<Layout> {
+  proved require every plan in sheets { can_run(sequences, plan.steps) }
+  claim succeeds == every plan in sheets { can_be_bound(sequences, plan) }
+  claim if succeeds {
+    result.size == sheets.size
+      and every index, layout in result { is_layout_of(layout, sequences, sheets[index]) }
+  }
+
+  claim if fails refusal { is_refusal_of(refusal.problems, sequences, sheets) }
+
   var layouts = List<Layout>(), problems = List<Problem>()
-  for done, plan in parsed.sheets {
+  for done, plan in sheets {
     invariant layouts.size <= done and problems.is_empty() == (layouts.size == done)
-    invariant is_refusal_of(problems, parsed.sequences, parsed.sheets[..done])
-    invariant (layouts.size == done)
-      == every i in 0..done { can_be_bound(parsed.sequences, parsed.sheets[i]) }
+    invariant is_refusal_of(problems, sequences, sheets[..done])
+    invariant (layouts.size == done) == every i in 0..done { can_be_bound(sequences, sheets[i]) }
     invariant if layouts.size == done {
-      every i in 0..done { is_layout_of(layouts[i], parsed.sequences, parsed.sheets[i]) }
+      every i in 0..done { is_layout_of(layouts[i], sequences, sheets[i]) }
     }
 
-    layouts.push(lay_out(parsed.sequences, plan) catch refusal {
-      proof problems_add_up(
-        problems,
-        refusal.problems,
-        parsed.sequences,
-        parsed.sheets[..done],
-        plan,
-      )
+    layouts.push(lay_out(sequences, plan) catch refusal {
+      proof problems_add_up(problems, refusal.problems, sequences, sheets[..done], plan)
       problems.extend(refusal.problems)
       continue
     })
   }
 
-  if layouts.size < parsed.sheets.size { fail Refusal { problems } }
-  proof sheets_make_a_book(layouts)
-  proof stitches_hold_every_leaf(parsed)
+  if layouts.size < sheets.size { fail Refusal { problems } }
   layouts
 }
 
