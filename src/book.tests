@@ -1,8 +1,8 @@
 // Writes scripts of several sheets in the ways that a planner might, and checks each sheet on the
 // model of paper.
 import random
-import ./drawing { draw }
-import ./evaluate { evaluate }
+import ./drawing { draw, draw_sheet }
+import ./evaluate { NoSuchSheet, Refusal, evaluate, evaluate_sheet }
 import ./paper { Heading }
 import ./problem { Problem }
 import ./press {
@@ -215,14 +215,24 @@ fn check_script(lines: [Text], sheets: [Sheet]) -> Bool {
 }
 
 // If it `may_tuck`, two sheets in three go inside the one before.
-fn check_book(sizes: [(Int, Int)], seed: u64, promise: Promise, may_tuck: Bool = false) -> Bool {
+fn write_book(
+  sizes: [(Int, Int)],
+  seed: u64,
+  promise: Promise,
+  may_tuck: Bool,
+) -> (List<Text>, List<Sheet>) {
   var writer = Writer { rng: random.new(seed) }, sheets = List<Sheet>()
   for size in sizes {
     is_inside = may_tuck and not sheets.is_empty() and writer.rng.below(3) > 0
     sheets.push(writer.add_random_sheet(size, is_inside, promise))
   }
 
-  check_script(writer.lines, sheets)
+  (writer.lines, sheets)
+}
+
+fn check_book(sizes: [(Int, Int)], seed: u64, promise: Promise, may_tuck: Bool = false) -> Bool {
+  (lines, sheets) = write_book(sizes, seed, promise, may_tuck)
+  check_script(lines, sheets)
 }
 
 type Leaves = Int where 1 <= it <= 5
@@ -281,4 +291,64 @@ test "every folding of a small sheet goes inside another like it, or is refused"
   }
 
   expect accepted > 0
+}
+
+// What's shown for one sheet: its drawing, or else its problems.
+fn show_sheet(source: [Str], index: Int) -> (Text, List<Problem>) {
+  placed = evaluate_sheet(source, index + 1) catch e {
+    return match e {
+      Refusal(refusal) => ("", refusal.problems)
+      NoSuchSheet(_) => panic("the script has this sheet")
+    }
+  }
+
+  (draw_sheet(placed), [])
+}
+
+test "a sheet by itself is its part of the whole book's drawing" (sizes: Sizes, seed: u64) {
+  set_time_limit(120s)
+  may_tuck = each(false, true)
+  (lines, sheets) =
+    write_book(made_even(sizes), seed, if may_tuck { :opens } else { :holds }, may_tuck)
+  source = lines.map(line => line[..])
+  whole = draw(evaluate(source))
+  (parts, some(key)) = whole.cut_text("Each arrow") else panic("the drawing has no key")
+  for index in 0..sheets.size {
+    part = parts.split_text("Sheet ").list()[index + 1]
+    expect show_sheet(source, index) == ("Sheet {part}Each arrow{key}", [])
+  }
+}
+
+// The sheets that are sewn together with this one, and itself.
+fn section_by_hand(sheets: [Sheet], index: Int) -> List<Sheet> {
+  numbers = List.filled_by(sheets.size, at => sheets[..at + 1].count(sheet => not sheet.is_inside))
+  List
+    .filled_by(sheets.size, at => at)
+    .filter(at => numbers[at] == numbers[index])
+    .map(at => sheets[at])
+}
+
+test "in any book, a sheet has just its section's problems, or else reads right" (
+  sizes: Sizes,
+  seed: u64,
+) {
+  set_time_limit(120s)
+  (lines, sheets) = write_book(made_even(sizes), seed, each(Promise.nothing, Promise.holds), true)
+  source = lines.map(line => line[..])
+  var all_problems = List<Problem>()
+  _ = evaluate(source) catch refusal { all_problems = refusal.problems }
+  check_problems(sheets, all_problems)
+
+  pages = number_by_hand(sheets)
+  for index, Sheet { job, spine, head, .. } in sheets {
+    steps = section_by_hand(sheets, index).flat_map(sheet => copy sheet.steps)
+    (drawn, problems) = show_sheet(source, index)
+    expect problems == all_problems.filter(
+      problem => steps.has([problem.line] + problem.uses.map(use => use.line))
+    )
+    if problems.is_empty() {
+      expect drawn.starts_with("Sheet {index + 1}: ")
+      _ = check_layout(job, spine, head, drawn.cut_text("\nSection: ").0, pages[index])
+    }
+  }
 }

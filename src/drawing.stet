@@ -1,6 +1,8 @@
 // Draws layouts as text.
+import ./evaluate { PlacedSheet }
 import ./geometry { Edge }
 import ./layout { Layout, Side, Spot }
+import ./paging { Paging }
 
 const key = "Each arrow points to the top of its page. Double lines are the folds at the spine.\n"
 
@@ -74,38 +76,46 @@ fn add_heading(edit out: Text, layout: Layout, number: Int) {
 }
 
 // `outer` and `inner` are the indexes of the section's first and last sheets.
-fn add_section(edit out: Text, layouts: [Layout], outer: Int, inner: Int) {
-  whole = layouts[outer].paging
-  center = layouts[inner].paging.center()
+fn add_section(edit out: Text, outer: Int, whole: Paging, inner: Int, center: Int) {
   out.add(
     "\nSection: sheets {outer + 1}-{inner + 1}, pages {whole.first_page}-{whole.last_page()}. "
   )
   out.add("Sew through spread {center}-{center + 1}.\n")
 }
 
-// Draws both sides of each sheet.
-pub fn draw(layouts: [Layout]) -> Text {
-  var out = "", section_start = 0
-  for index, layout in layouts {
-    add_heading(edit out, layout, index + 1)
-    out.add("\nFront\n")
-    add_side(edit out, layout, :front)
-    out.add("\nBack (turn the sheet over from left to right)\n")
-    add_side(edit out, layout, :back)
-    if layout.centers.size > 1 {
-      spreads = layout.centers.map(page => "{page}-{page + 1}").join(", ")
-      out.add("\nNote: the folds at this spine don't all nest, so one line of stitches won't do.\n")
-      out.add("Sew through each of these spreads: {spreads}\n")
-    }
-
-    if not layout.paging.is_inside {
-      section_start = index
-    } else if not layout.paging.holds_another() {
-      add_section(edit out, layouts, section_start, index)
-    }
-
-    out.add("\n")
+// A sheet's part of the output, which is the same in the whole book and by itself.
+fn add_sheet(edit out: Text, layout: Layout, index: Int, outer: Int, outer_paging: Paging) {
+  add_heading(edit out, layout, index + 1)
+  out.add("\nFront\n")
+  add_side(edit out, layout, :front)
+  out.add("\nBack (turn the sheet over from left to right)\n")
+  add_side(edit out, layout, :back)
+  if layout.centers.size > 1 {
+    spreads = layout.centers.map(page => "{page}-{page + 1}").join(", ")
+    out.add("\nNote: the folds at this spine don't all nest, so one line of stitches won't do.\n")
+    out.add("Sew through each of these spreads: {spreads}\n")
   }
 
+  if layout.paging.is_inside and not layout.paging.holds_another() {
+    add_section(edit out, outer, outer_paging, index, layout.paging.center())
+  }
+
+  out.add("\n")
+}
+
+// Draws both sides of each sheet.
+pub fn draw(layouts: [Layout]) -> Text {
+  var out = "", outer = 0
+  for index, layout in layouts {
+    if not layout.paging.is_inside { outer = index }
+    add_sheet(edit out, layout, index, outer, layouts[outer].paging)
+  }
+
+  out + key
+}
+
+pub fn draw_sheet(placed: PlacedSheet) -> Text {
+  var out = ""
+  add_sheet(edit out, placed.layout, placed.index, placed.outer, placed.outer_paging)
   out + key
 }
