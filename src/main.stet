@@ -1,18 +1,46 @@
-// impose [SCRIPT]
+// impose [--sheet N] [SCRIPT]
 //
-// Runs a folding script and draws its sheets. Exits with 1 if the script is refused, with 2 if it
-// can't be read, and with 3 if the output was lost.
+// Runs a folding script and draws its sheets, or just one. Exits with 1 if the script is refused,
+// with 2 if it can't be read or has no such sheet, and with 3 if the output was lost.
 import cli
 import io
+import system
 import ./drawing
-import ./evaluate { evaluate }
+import ./evaluate { NoSuchSheet, Refusal, evaluate, evaluate_sheet }
 import ./script { decode }
+
+// A number that's too large for a Size is read as the largest one, which no script has either.
+data SheetNumber { value: Size }
+
+SheetNumber is Shown {
+  fn text(self) -> Text { "{@value}" }
+}
+
+SheetNumber is FromText {
+  misfit = "has to be a whole number from 1 up"
+
+  fn read(text: Str) -> SheetNumber? {
+    value = try text.bytes.parse_size_clamped()
+    if value >= 1 { SheetNumber { value } } else { none }
+  }
+}
 
 // Runs a folding script, and shows where and which way up each page prints. With no SCRIPT, or
 // with -, it reads standard input.
-data Options { script: cli.FileOrDash? }
+data Options {
+  script: cli.FileOrDash?,
+  sheet: SheetNumber?,  // show just sheet N, counted from 1, and check only its section's folds
+}
 
-Options is cli.Cli { script as "SCRIPT" }
+Options is cli.Cli { script as "SCRIPT", sheet as "--sheet N" }
+
+fn draw_script(source: [Str], sheet: SheetNumber?) -> Text {
+  if sheet is some(number) {
+    drawing.draw_sheet(evaluate_sheet(source, number.value))
+  } else {
+    drawing.draw(evaluate(source))
+  }
+}
 
 fn main() -> u8 {
   // The script that's run is the one that was read, and only its layouts are drawn.
@@ -44,15 +72,26 @@ fn main() -> u8 {
 
   text = decode(input)
   source = text.lines()
-  layouts = evaluate(source) catch refusal {
-    for problem in refusal.problems {
-      io.print_error(problem.describe(file?.text() else "<stdin>", source))
-    }
+  output = draw_script(source, options.sheet) catch e {
+    match e {
+      Refusal(refusal) => {
+        for problem in refusal.problems {
+          io.print_error(problem.describe(file?.text() else "<stdin>", source))
+        }
 
-    return io.report(1, "impose: the layout is withheld")
+        return io.report(1, "impose: the layout is withheld")
+      }
+      NoSuchSheet(missing) => {
+        count = missing.sheet_count.with_noun("sheet", "sheets")
+        return io.report(
+          2,
+          "impose: there's no such sheet: the script has {system.unquoted_line(count)}",
+        )
+      }
+    }
   }
 
-  io.with_stdout(add => add(drawing.draw(layouts))) catch e {
+  io.with_stdout(add => add(output)) catch e {
     return io.report(3, "impose: the output is incomplete: {e}")
   }
 
