@@ -100,11 +100,19 @@ spec fn can_all_be_bound(script: Script) -> Bool {
   every plan in script.sheets { can_be_bound(script.sequences, plan) }
 }
 
+// A sheet's layout depends only on its plan, and not on which others are laid out with it.
+spec fn is_laid_out_from(layout: Layout, sequences: [Sequence], plan: SheetPlan) -> Bool {
+  can_run(sequences, plan.steps)
+    and lay_out(sequences, plan) returns made
+    and identical(layout, made)
+}
+
 // No sheet is dropped, each has its own layout, and together they have each page once, in order.
 spec fn is_book_of(layouts: [Layout], script: Script) -> Bool {
   layouts.size == script.sheets.size
     and (every index, layout in layouts {
       is_layout_of(layout, script.sequences, script.sheets[index])
+        and is_laid_out_from(layout, script.sequences, script.sheets[index])
     })
     and has_each_page_once(layouts)
     and are_in_reading_order(layouts.map(layout => layout.paging))
@@ -143,22 +151,32 @@ proof fn stitches_hold_every_leaf(script: Script) {
 
   claim is_sewn_together(script)
 
-  pagings = script.sheets.map(each => each.paging)
   prove every inner in 0..script.sheets.size {
     every index in 0..script.sheets.size { is_sewn_with(script, index, inner) }
   } by {
-    plan = script.sheets[index]
-    if pagings[inner].is_inside
-        and pagings[inner].pages_inside == 0
-        and (index == inner or is_tucked_into(pagings, inner, index)) {
-      if index != inner { sheets_nest_or_follow(pagings, index, inner) }
-      open_sheet_is_sewn(
-        scripted_stack(script.sequences, plan),
-        plan.binding,
-        plan.paging,
-        center_of(pagings[inner]),
-      )
-    }
+    stitches_hold_sheet(script, index, inner)
+  }
+}
+
+proof fn stitches_hold_sheet(script: Script, index: Int, inner: Int) {
+  require 0 <= index < script.sheets.size, 0 <= inner < script.sheets.size
+  require can_be_bound(script.sequences, script.sheets[index])
+  require scripted_stack(script.sequences, script.sheets[index]).size
+    == script.sheets[index].paging.leaf_count
+  claim is_sewn_with(script, index, inner)
+
+  pagings = script.sheets.map(each => each.paging)
+  plan = script.sheets[index]
+  if pagings[inner].is_inside
+      and pagings[inner].pages_inside == 0
+      and (index == inner or is_tucked_into(pagings, inner, index)) {
+    if index != inner { sheets_nest_or_follow(pagings, index, inner) }
+    open_sheet_is_sewn(
+      scripted_stack(script.sequences, plan),
+      plan.binding,
+      plan.paging,
+      center_of(pagings[inner]),
+    )
   }
 }
 
@@ -182,27 +200,100 @@ pub data PlacedSheet { layout: Layout, index: Size, outer: Size, outer_paging: P
 
 pub data NoSuchSheet { sheet_count: Size }
 
+// Whether the sheets from `outer` to `inner` are one whole section.
+spec fn is_section(sheets: [SheetPlan], outer: Int, inner: Int) -> Bool {
+  0 <= outer <= inner < sheets.size
+    and not sheets[outer].paging.is_inside
+    and (every index in outer + 1..inner + 1 { sheets[index].paging.is_inside })
+    and (inner + 1 == sheets.size or not sheets[inner + 1].paging.is_inside)
+}
+
 // The indexes of the first and last sheets of this sheet's section.
-fn section_around(sheets: [SheetPlan], index: Size) -> (Size, Size) {
+fn section_around(script: Script, index: Size) -> (Size, Size) {
+  require index < script.sheets.size
+  claim result.0 <= index <= result.1 and is_section(script.sheets, result.0, result.1)
+
+  sheets = script.sheets
   var outer = index, inner = index
   while sheets[outer].paging.is_inside { outer -= 1 }
-  while sheets[inner].paging.holds_another() { inner += 1 }
+  while sheets.get(inner + 1) is some(next) and next.paging.is_inside { inner += 1 }
   (outer, inner)
+}
+
+spec fn section_of(script: Script, index: Int) -> [SheetPlan] {
+  require 0 <= index < script.sheets.size
+
+  (outer, inner) = section_around(script, index)
+  script.sheets[outer..inner + 1]
+}
+
+spec fn has_good_sheet(script: Script, index: Int) -> Bool {
+  0 <= index < script.sheets.size
+    and every plan in section_of(script, index) { can_be_bound(script.sequences, plan) }
+}
+
+spec fn is_sheet_of(placed: PlacedSheet, script: Script, index: Int) -> Bool {
+  0 <= index < script.sheets.size
+    and placed.index == index
+    and is_layout_of(placed.layout, script.sequences, script.sheets[index])
+    and is_laid_out_from(placed.layout, script.sequences, script.sheets[index])
+    and placed.outer == section_around(script, index).0
+    and placed.outer_paging == script.sheets[placed.outer].paging
 }
 
 // Returns the sheet with this number, counted from 1. It's sewn together with the rest of its
 // section, so a Refusal has the problems of all those sheets. No other sheet is folded.
 pub fn evaluate_sheet(source: [Str], number: Int) -> PlacedSheet {
+  claim succeeds == (parse(source) returns script and has_good_sheet(script, number - 1))
+  claim if succeeds {
+    parse(source) returns script and is_sheet_of(result, script, number - 1)
+  }
+
+  // If it gets a Section line, stitches through that spread hold every leaf of the section.
+  claim if succeeds {
+    parse(source) returns script
+      and every index in 0..script.sheets.size { is_sewn_with(script, index, number - 1) }
+  }
+
+  claim if fails NoSuchSheet(missing) {
+    parse(source) returns script
+      and missing.sheet_count == script.sheets.size
+      and not (1 <= number <= script.sheets.size)
+  }
+
+  claim if fails Refusal(refusal) {
+    if parse(source) returns script {
+      1 <= number <= script.sheets.size
+        and is_refusal_of(refusal.problems, script.sequences, section_of(script, number - 1))
+    }
+  }
+
   parsed = parse(source) catch problem { fail Refusal { problems: [problem] } }
   if not (1 <= number <= parsed.sheets.size) {
     fail NoSuchSheet { sheet_count: parsed.sheets.size }
   }
 
   index = number - 1
-  (outer, inner) = section_around(parsed.sheets, index)
+  (outer, inner) = section_around(parsed, index)
   var layouts = lay_out_sheets(parsed.sequences, parsed.sheets[outer..inner + 1])
+  prove every other in 0..parsed.sheets.size { is_sewn_with(parsed, other, index) } by {
+    if outer <= other <= inner {
+      prove is_layout_of(layouts[other - outer], parsed.sequences, parsed.sheets[other])
+      stitches_hold_sheet(parsed, other, index)
+    }
+  }
+
   layout = layouts.swap_remove(index - outer)
   PlacedSheet { layout, index, outer, outer_paging: parsed.sheets[outer].paging }
+}
+
+// A sheet has the very same layout by itself as in the whole book.
+pub proof fn sheet_is_as_in_the_book(source: [Str], number: Int) {
+  claim if evaluate(source) returns layouts {
+    if evaluate_sheet(source, number) returns placed {
+      1 <= number <= layouts.size and identical(placed.layout, layouts[number - 1])
+    }
+  }
 }
 
 // Whether these are the problems of all the sheets that can't be bound, and no others.
@@ -232,8 +323,10 @@ fn lay_out_sheets(sequences: [Sequence], sheets: [SheetPlan]) -> List<Layout> {
   proved require every plan in sheets { can_run(sequences, plan.steps) }
   claim succeeds == every plan in sheets { can_be_bound(sequences, plan) }
   claim if succeeds {
-    result.size == sheets.size
-      and every index, layout in result { is_layout_of(layout, sequences, sheets[index]) }
+    result.size == sheets.size and every index, layout in result {
+      is_layout_of(layout, sequences, sheets[index])
+        and is_laid_out_from(layout, sequences, sheets[index])
+    }
   }
 
   claim if fails refusal { is_refusal_of(refusal.problems, sequences, sheets) }
@@ -244,7 +337,10 @@ fn lay_out_sheets(sequences: [Sequence], sheets: [SheetPlan]) -> List<Layout> {
     invariant is_refusal_of(problems, sequences, sheets[..done])
     invariant (layouts.size == done) == every i in 0..done { can_be_bound(sequences, sheets[i]) }
     invariant if layouts.size == done {
-      every i in 0..done { is_layout_of(layouts[i], sequences, sheets[i]) }
+      every i in 0..done {
+        is_layout_of(layouts[i], sequences, sheets[i])
+          and is_laid_out_from(layouts[i], sequences, sheets[i])
+      }
     }
 
     layouts.push(lay_out(sequences, plan) catch refusal {

@@ -35,6 +35,19 @@ data Options {
 Options is cli.Cli { script as "SCRIPT", sheet as "--sheet N" }
 
 fn draw_script(source: [Str], sheet: SheetNumber?) -> Text {
+  // It draws just what this script gives, and fails only if that does.
+  claim if sheet is some(number) {
+    if evaluate_sheet(source, number.value) returns placed {
+      succeeds and result == drawing.draw_sheet(placed)
+    } else {
+      fails
+    }
+  } else if evaluate(source) returns layouts {
+    succeeds and result == drawing.draw(layouts)
+  } else {
+    fails
+  }
+
   if sheet is some(number) {
     drawing.draw_sheet(evaluate_sheet(source, number.value))
   } else {
@@ -43,27 +56,27 @@ fn draw_script(source: [Str], sheet: SheetNumber?) -> Text {
 }
 
 fn main() -> u8 {
-  // The script that's run is the one that was read, and only its layouts are drawn.
-  claim before evaluate(source) {
-    any io.Reader.read_all(_) returned input { source == decode(input).lines() }
+  // The script that's run is the one that was read, for the sheet that was asked for.
+  claim before draw_script(source, sheet) {
+    (any io.Reader.read_all(_) returned input { source == decode(input).lines() })
+      and any cli.read<Options>(_) returned options { sheet == options.sheet }
   }
 
-  claim before drawing.draw(drawn) { last evaluate returned layouts and identical(drawn, layouts) }
-
-  // No script is passed over, and the layouts of an accepted one are printed if they can be.
-  claim evaluate called
+  // No script is passed over, and the drawing of an accepted one is printed if it can be.
+  claim draw_script called
     or cli.read failed _
     or (result == 2 and (io.reader_or_stdin failed _ or io.Reader.read_all failed _))
-  claim if evaluate returned _ {
+  claim if draw_script returned _ {
     result == if io.with_stdout failed _ { 3 } else { 0 }
   }
 
   // Nothing is printed for a refused script, and an accepted one gets just its drawing.
   claim never uses Stdout except [cli.read, cli.report, io.with_stdout]
-  claim before io.with_stdout(_) { evaluate returned _ }
-  claim if evaluate failed _ { result == 1 }
+  claim before io.with_stdout(_) { draw_script returned _ }
+  claim if evaluate failed _ or evaluate_sheet failed Refusal(_) { result == 1 }
+  claim if evaluate_sheet failed NoSuchSheet(_) { result == 2 }
   claim if result == 0 {
-    not evaluate called or any drawing.draw(_) returned drawn { io.printed() == drawn.bytes }
+    not draw_script called or any draw_script(_, _) returned drawn { io.printed() == drawn.bytes }
   }
 
   options = cli.read<Options>("impose") catch e { return cli.report(e) }
