@@ -4,7 +4,6 @@
 // with 2 if it can't be read or has no such sheet, and with 3 if the output was lost.
 import cli
 import io
-import system
 import ./drawing
 import ./evaluate { NoSuchSheet, Refusal, evaluate, evaluate_sheet }
 import ./script { decode }
@@ -94,12 +93,10 @@ fn main() -> u8 {
 
         return io.report(1, "impose: the layout is withheld")
       }
-      NoSuchSheet(missing) => {
-        count = missing.sheet_count.with_noun("sheet", "sheets")
-        return io.report(
-          2,
-          "impose: there's no such sheet: the script has {system.unquoted_line(count)}",
-        )
+      NoSuchSheet(NoSuchSheet { sheet_count }) => {
+        // The count has no commas, so that it can be given to --sheet.
+        noun = if sheet_count == 1 { "sheet" } else { "sheets" }
+        return io.report(2, "impose: there's no such sheet: the script has {sheet_count} {noun}")
       }
     }
   }

@@ -91,3 +91,25 @@ expect_exit 1 "$PROGRAM" shut.fold
 printf 'sheet 2 x 1 inside\nfold left under right\nspine left\n' | cat large.fold - > holder.fold
 expect_exit 0 "$PROGRAM" holder.fold
 expect_text out 'Section: sheets 1-2, pages 1-524292. Sew through spread 262146-262147.'
+mv out holder.out
+
+# By itself, each of those two sheets is its part of that output.
+expect_exit 0 "$PROGRAM" --sheet 1 holder.fold
+sed '/^Sheet 2:/,/^Each arrow/{/^Each arrow/!d;}' holder.out | cmp - out
+expect_exit 0 "$PROGRAM" --sheet 2 holder.fold
+sed -n '/^Sheet 2:/,$p' holder.out | cmp - out
+
+# The innermost of 20,000 sheets knows its section, though the sheet after it can't be folded.
+printf 'sheet 3 x 1\nspine left\n' | cat tucked.fold - > unfinished.fold
+expect_exit 0 "$PROGRAM" --sheet 20000 < unfinished.fold
+expect_text out 'Sheet 20000: 2 x 2 leaves, pages 79997-80004, inside sheet 19999'
+expect_text out 'Section: sheets 1-20000, pages 1-160000. Sew through spread 80000-80001.'
+[ ! -s err ]
+
+expect_exit 1 "$PROGRAM" --sheet 20001 unfinished.fold
+expect_text err 'the bundle is still 3 x 1 leaves'
+[ ! -s out ]
+
+expect_exit 2 "$PROGRAM" --sheet 20002 unfinished.fold
+expect_text err 'the script has 20001 sheets'
+[ ! -s out ]
