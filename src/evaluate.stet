@@ -276,11 +276,10 @@ pub fn evaluate_sheet(source: [Str], number: Int) -> PlacedSheet {
   index = number - 1
   (outer, inner) = section_around(parsed, index)
   var layouts = lay_out_sheets(parsed.sequences, parsed.sheets[outer..inner + 1])
+
+  // The stitches at this sheet's center only go through sheets that were just checked.
   prove every other in 0..parsed.sheets.size { is_sewn_with(parsed, other, index) } by {
-    if outer <= other <= inner {
-      prove is_layout_of(layouts[other - outer], parsed.sequences, parsed.sheets[other])
-      stitches_hold_sheet(parsed, other, index)
-    }
+    if outer <= other <= inner { stitches_hold_sheet(parsed, other, index) }
   }
 
   layout = layouts.swap_remove(index - outer)
@@ -334,6 +333,8 @@ fn lay_out_sheets(sequences: [Sequence], sheets: [SheetPlan]) -> List<Layout> {
   var layouts = List<Layout>(), problems = List<Problem>()
   for done, plan in sheets {
     invariant layouts.size <= done and problems.is_empty() == (layouts.size == done)
+
+    // The problems so far are those of the sheets so far.
     invariant is_refusal_of(problems, sequences, sheets[..done])
     invariant (layouts.size == done) == every i in 0..done { can_be_bound(sequences, sheets[i]) }
     invariant if layouts.size == done {
