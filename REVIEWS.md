@@ -46,3 +46,39 @@ Each of these was seen, and could cost a planner something, but breaks no stated
 7. **Should a script be able to state its count of pages?** One that's cut short between two sheets
    is just a shorter book. The first 12 lines of examples/booklet.fold give the cover pages 1-2 and
    11-12, in place of 1-2 and 15-16.
+
+## 2027-01-06, second review, at 915c13e
+
+**No bug was found.** The first review mostly ran well-formed scripts, so this one looked at damaged
+ones, at how input and output get in and out, and at whether a flagged step helps to mend a script.
+
+### What was tried
+- About 43,000 damaged scripts, against a separately written grammar. In 20,000, lines or words were
+  dropped, repeated, moved or replaced, in a script with keywords as names and a `define` inside a
+  sheet. The rest were cut at each byte, or had any byte, or any of 213 Unicode spaces, controls and
+  format characters, put in at each place. Every unreadable script was refused at the right line, with
+  or without `--sheet`. Every other gave the same layout or errors as its plain, written-out form.
+  A vertical tab doesn't count as a space, and the error shows it.
+- That the file you name is the one that's read: `link/../a.fold`, names that aren't UTF-8 or that
+  differ only in spaces or Unicode form, and names such as `./-`, `~`, `@a.fold` and `--sheet`. Also
+  folders, dangling and looping links, two files, `--sheet=2`, and `--sheet` with 2^64 + 1.
+- Input typed at a terminal, from a socket, from the middle of a file, and a byte at a time through a
+  non-blocking pipe. Output to a terminal, to a stalled non-blocking pipe, and to a file that reaches
+  its size limit. Standard error that was closed or full. Control codes in a quoted line are escaped.
+- Numbers on both sides of 2^63, a size whose product is 2^64, and page numbers of 15 digits.
+- 10,000 sheets that each use a sequence nested 10,000 deep: 1.7 seconds. 1,000 refused sheets, each
+  traced through 1,000 uses: 73 MB of errors in 0.6 seconds.
+- 518 foldings of six small sheets that lose leaves, with the flagged line replaced by other steps.
+  That could mend all but 12, which question 8 is about.
+
+### For the owner to decide
+Questions 1 to 7 are still open. These were seen too, and break no stated rule.
+
+8. **Should a fold be flagged when no change to it alone would help?** `sheet 8 x 1 /
+   fold left under right / fold left under right / fold right under left / spine left` has its last
+   fold the wrong way round, on line 4, but line 3 is flagged. No other fold on line 3 gets a layout,
+   while turning line 4 round does. The error does say that `spine right` would hold. This follows the
+   rule that you settled in NOTES.md, but a planner whose spine is fixed is sent to the wrong line.
+9. **Should joined scripts be allowed to repeat a definition?** NOTES.md says that scripts can be
+   joined, and also that a sequence can't be defined twice. So
+   `cat examples/book.fold examples/octavo.fold | impose` is refused, since both define `quarto`.
