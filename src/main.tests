@@ -860,3 +860,58 @@ test "a sheet's number is a whole number from 1 up, whatever the script says" wi
     expect run_command("--help").stdout.contains("show just sheet N")
   })
 }
+
+const not_final =
+  "no folding can bind an odd number of leaves, so the page numbers after this sheet aren't final"
+
+test "a sheet is refused after one with an odd number of leaves" with scenarios {
+  with_tool(() => {
+    stderr = """
+      book.fold:1: error: {not_final}
+          1 | sheet 3 x 1
+      impose: the layout is withheld
+
+      """
+    expect run_sheet("2", "sheet 3 x 1\nspine left\n{folio}")
+      == CommandResult { exit_code: 1, stderr }
+  })
+}
+
+const tucked_folio = "sheet 2 x 1 inside\nfold left under right\nspine left\n"
+
+test "a good section is refused after one that has an odd sheet inside it" with scenarios {
+  with_tool(() => {
+    letter = "sheet 3 x 1 inside\nfold left 1 over right\nfold left over right\nspine left\n"
+    stderr = """
+      book.fold:4: error: {not_final}
+          4 | sheet 3 x 1 inside
+      impose: the layout is withheld
+
+      """
+    expect run_sheet("4", "{folio}{letter}{folio}{tucked_folio}")
+      == CommandResult { exit_code: 1, stderr }
+  })
+}
+
+test "a sheet is drawn after an even one that isn't folded, and before an odd one" with scenarios {
+  with_tool(() => {
+    script = "sheet 3 x 2  # préface… not folded yet\nspine left\n{folio}sheet 3 x 1\nspine left\n"
+    stdout = """
+      Sheet 2: 2 x 1 leaves, pages 13-16
+
+      Front
+      ┌──────╥──────┐
+      │ 16 ↑ ║ 13 ↑ │
+      └──────╨──────┘
+
+      Back (turn the sheet over from left to right)
+      ┌──────╥──────┐
+      │ 14 ↑ ║ 15 ↑ │
+      └──────╨──────┘
+
+      Each arrow points to the top of its page. Double lines are the folds at the spine.
+
+      """
+    expect run_sheet("2", script) == CommandResult { stdout }
+  })
+}
