@@ -249,6 +249,14 @@ pub fn evaluate_sheet(source: [Str], number: Int) -> PlacedSheet {
     parse(source) returns script and is_sheet_of(result, script, number - 1)
   }
 
+  // Its pages never follow those of a sheet that will have to be resized.
+  claim if succeeds {
+    parse(source) returns script
+      and every index, plan in script.sheets {
+        if index < number - 1 { plan.sheet.columns * plan.sheet.rows % 2 == 0 }
+      }
+  }
+
   // If it gets a Section line, stitches through that spread hold every leaf of the section.
   claim if succeeds {
     parse(source) returns script
