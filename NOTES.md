@@ -1,11 +1,7 @@
 # Notes
 
 ## Open questions about the spec
-- Should `--sheet` draw a good sheet when another sheet of its own section can't be bound? The ticket
-  lets off a sheet "elsewhere in the book", but rule 7 gives a section no layout unless all its sheets
-  hold and open. So for now it's refused, with that section's problems. Drawing it would get you the
-  plates sooner, but rule 7 would need an exception, and a `Section` line could promise stitches that
-  don't hold.
+None.
 
 ## Rules that must always hold
 1. Sheets that I print, fold, tuck, gather and trim as the script says read upright and in order.
@@ -17,9 +13,9 @@
 5. When a leaf would fall out, I'm shown the step responsible, even inside a named sequence.
 6. Using a named sequence does just what writing its folds out would do.
 7. I get a layout for a section of several sheets exactly when each holds all its leaves and opens at
-   its center. Then stitches through the named spread hold every leaf.
+   its center, unless rule 9 withholds it. Then stitches through the named spread hold every leaf.
 8. A sheet that's shown by itself is drawn just as it is in the whole book, with the same pages.
-9. Without `--sheet`, a script gives just what it did before there was such an option.
+9. I never get a sheet's layout when an earlier sheet has an odd number of leaves.
 
 ## Other rules that a user would notice
 - Every fold goes through all the layers and runs between pages. There are no fold-outs.
@@ -31,8 +27,9 @@
   pages that print sideways, and not a calendar.
 - Every page number that's shown is the book's, in errors too. A refused sheet still takes up its
   pages. If it holds another and has an odd number of leaves, its middle leaf is in its first half.
-- Every sheet is checked, or with `--sheet`, every sheet of that sheet's section and no other. A
-  problem with any of those withholds the whole output, and all their problems are shown.
+- Every sheet is checked, or with `--sheet`, every sheet of that sheet's section, and just the sizes
+  of those before it. A problem with any of those withholds the whole output, and all their problems
+  are shown. Two odd sheets are both flagged, though their leaves add up to an even number.
 - A line that can't be read stops the script there, even if `--sheet` names an earlier sheet or one
   that isn't there. Otherwise each sheet that's checked reports its first impossible fold, or else
   each step that's responsible for a loose leaf, or else, in a section of several sheets, the one

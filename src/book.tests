@@ -79,22 +79,30 @@ fn Writer.spell_folds(edit self, job: Job) -> List<Text> {
   folds
 }
 
-// `steps` has the trace of each fold, and then the spine's line.
-data Sheet { job: Job, spine: Heading, head: Heading, is_inside: Bool, steps: List<List<Int>> }
+// It starts at `line`. `steps` has the trace of each fold, and then the spine's line.
+data Sheet {
+  job: Job,
+  spine: Heading,
+  head: Heading,
+  is_inside: Bool,
+  line: Int,
+  steps: List<List<Int>>,
+}
 
 fn Writer.add_sheet(edit self, job: Job, spine: Heading, is_inside: Bool) -> Sheet {
   // Its sequences are defined either above the sheet or inside it.
   opening = "sheet {job.columns} x {job.rows}{if is_inside { " inside" } else { "" }}"
   defines_inside = @tosses_heads()
-  if defines_inside { _ = @add_line(opening) }
+  var line = 0
+  if defines_inside { line = @add_line(opening) }
   statements = @group(@spell_folds(job))
-  if not defines_inside { _ = @add_line(opening) }
+  if not defines_inside { line = @add_line(opening) }
   var steps = @add_statements(statements)
 
   head = @rng.choice(heads_for(spine)) else panic("a spine has two heads")
   clause = if head is :top | :left and @tosses_heads() { "" } else { " head {head.name}" }
   steps.push([@add_line("spine {spine.name}{clause}")])
-  Sheet { job, spine, head, is_inside, steps }
+  Sheet { job, spine, head, is_inside, line, steps }
 }
 
 // What a sheet of a generated book is sure to do. Either needs an even number of leaves.
@@ -142,7 +150,7 @@ fn holds_another(sheets: [Sheet], index: Int) -> Bool {
 fn check_problems(sheets: [Sheet], problems: [Problem]) {
   pages = number_by_hand(sheets)
   var rest = problems
-  for index, Sheet { job, spine, head, is_inside, steps } in sheets {
+  for index, Sheet { job, spine, head, is_inside, steps, .. } in sheets {
     traces = rest.map(problem => [problem.line] + problem.uses.map(use => use.line))
     count = traces.count(trace => steps.has(trace))
     expect Set.of(traces[..count]).size == count
@@ -238,6 +246,10 @@ fn check_book(sizes: [(Int, Int)], seed: u64, promise: Promise, may_tuck: Bool =
 type Leaves = Int where 1 <= it <= 5
 type Sizes = List<(Leaves, Leaves)> where 1 <= it.size <= 5
 
+fn as_drawn(sizes: Sizes) -> List<(Int, Int)> {
+  sizes.map(((columns, rows)) => (Int(columns), Int(rows)))
+}
+
 fn made_even(sizes: Sizes) -> List<(Int, Int)> {
   sizes.map(((columns, rows)) => (columns + columns * rows % 2, Int(rows)))
 }
@@ -252,8 +264,7 @@ test "with any spines, each sheet's loose pages are traced to their steps" (
   seed: u64,
 ) {
   set_time_limit(120s)
-  any_sizes = sizes.map(((columns, rows)) => (Int(columns), Int(rows)))
-  _ = check_book(any_sizes, seed, :nothing, may_tuck: each(false, true))
+  _ = check_book(as_drawn(sizes), seed, :nothing, may_tuck: each(false, true))
 }
 
 test "a long book reads right as its page numbers get wider" {
@@ -328,12 +339,8 @@ fn section_by_hand(sheets: [Sheet], index: Int) -> List<Sheet> {
     .map(at => sheets[at])
 }
 
-test "in any book, a sheet has just its section's problems, or else reads right" (
-  sizes: Sizes,
-  seed: u64,
-) {
-  set_time_limit(120s)
-  (lines, sheets) = write_book(made_even(sizes), seed, each(Promise.nothing, Promise.holds), true)
+fn check_each_sheet(sizes: [(Int, Int)], seed: u64, promise: Promise) {
+  (lines, sheets) = write_book(sizes, seed, promise, true)
   source = lines.map(line => line[..])
   var all_problems = List<Problem>()
   _ = evaluate(source) catch refusal { all_problems = refusal.problems }
@@ -341,9 +348,14 @@ test "in any book, a sheet has just its section's problems, or else reads right"
 
   pages = number_by_hand(sheets)
   for index, Sheet { job, spine, head, .. } in sheets {
-    steps = section_by_hand(sheets, index).flat_map(sheet => copy sheet.steps)
+    section = section_by_hand(sheets, index)
+    steps = section.flat_map(sheet => copy sheet.steps)
+    odd_lines = sheets
+      .filter(sheet => sheet.line < section[0].line and sheet.job.good_spines().is_empty())
+      .map(sheet => sheet.line)
     (drawn, problems) = show_sheet(source, index)
-    expect problems == all_problems.filter(
+    expect problems.first_items(odd_lines.size).map(problem => problem.line) == odd_lines
+    expect problems[odd_lines.size..] == all_problems.filter(
       problem => steps.has([problem.line] + problem.uses.map(use => use.line))
     )
     if problems.is_empty() {
@@ -351,4 +363,20 @@ test "in any book, a sheet has just its section's problems, or else reads right"
       _ = check_layout(job, spine, head, drawn.cut_text("\nSection: ").0, pages[index])
     }
   }
+}
+
+test "in a book of even sheets, each has just its section's problems, or else reads right" (
+  sizes: Sizes,
+  seed: u64,
+) {
+  set_time_limit(120s)
+  check_each_sheet(made_even(sizes), seed, each(Promise.nothing, Promise.holds))
+}
+
+test "in any book, a sheet is also refused for each earlier section's sheet that no spine holds" (
+  sizes: Sizes,
+  seed: u64,
+) {
+  set_time_limit(120s)
+  check_each_sheet(as_drawn(sizes), seed, :nothing)
 }

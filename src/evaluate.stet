@@ -43,6 +43,7 @@ spec fn is_layout_of(layout: Layout, sequences: [Sequence], plan: SheetPlan) -> 
   layout.sheet == plan.sheet
     and layout.paging == plan.paging
     and stack.size == plan.paging.leaf_count
+    and stack.size % 2 == 0
     and reads_in_order(layout, stack, plan.binding)
     and has_no_stray_page(layout)
     and has_no_missing_page(layout)
@@ -227,8 +228,16 @@ spec fn section_of(script: Script, index: Int) -> [SheetPlan] {
   script.sheets[outer..inner + 1]
 }
 
+// The sheets of the sections before this sheet's that have an odd number of leaves.
+spec fn odd_sheets_before(script: Script, index: Int) -> [SheetPlan] {
+  require 0 <= index < script.sheets.size
+
+  script.sheets[..section_around(script, index).0].filter(plan => plan.paging.leaf_count % 2 == 1)
+}
+
 spec fn has_good_sheet(script: Script, index: Int) -> Bool {
   0 <= index < script.sheets.size
+    and odd_sheets_before(script, index).is_empty()
     and every plan in section_of(script, index) { can_be_bound(script.sequences, plan) }
 }
 
@@ -241,8 +250,36 @@ spec fn is_sheet_of(placed: PlacedSheet, script: Script, index: Int) -> Bool {
     and placed.outer_paging == script.sheets[placed.outer].paging
 }
 
+// Whether there's one problem for each of these sheets in turn, which flags just its `sheet` line.
+spec fn flags_sheet_lines(problems: [Problem], sheets: [SheetPlan]) -> Bool {
+  problems.size == sheets.size and every index, problem in problems {
+    problem.line == sheets[index].sheet_line
+      and problem.uses.is_empty()
+      and problem.loose_pages.is_empty()
+  }
+}
+
+// The odd sheets of earlier sections come first, and then the problems of this sheet's section.
+spec fn is_refusal_of_sheet(problems: [Problem], script: Script, index: Int) -> Bool {
+  require 0 <= index < script.sheets.size
+
+  odd = odd_sheets_before(script, index)
+  odd.size <= problems.size
+    and flags_sheet_lines(problems[..odd.size], odd)
+    and is_refusal_of(problems[odd.size..], script.sequences, section_of(script, index))
+}
+
+// An odd sheet will have to be resized, however it's folded, and that moves every later page.
+fn flag_odd_sheets(sheets: [SheetPlan]) -> List<Problem> {
+  sheets.filter(plan => plan.paging.leaf_count % 2 == 1).map(plan => Problem {
+    line: plan.sheet_line,
+    message: "no folding can bind an odd number of leaves, so the page numbers after this sheet aren't final",
+  })
+}
+
 // Returns the sheet with this number, counted from 1. It's sewn together with the rest of its
-// section, so a Refusal has the problems of all those sheets. No other sheet is folded.
+// section, so a Refusal has the problems of all those sheets. No other sheet is folded, but the
+// sizes of the earlier ones are checked, since its page numbers depend on them.
 pub fn evaluate_sheet(source: [Str], number: Int) -> PlacedSheet {
   claim succeeds == (parse(source) returns script and has_good_sheet(script, number - 1))
   claim if succeeds {
@@ -251,10 +288,9 @@ pub fn evaluate_sheet(source: [Str], number: Int) -> PlacedSheet {
 
   // Its pages never follow those of a sheet that will have to be resized.
   claim if succeeds {
-    parse(source) returns script
-      and every index, plan in script.sheets {
-        if index < number - 1 { plan.sheet.columns * plan.sheet.rows % 2 == 0 }
-      }
+    parse(source) returns script and every index, plan in script.sheets {
+      if index < number - 1 { plan.sheet.columns * plan.sheet.rows % 2 == 0 }
+    }
   }
 
   // If it gets a Section line, stitches through that spread hold every leaf of the section.
@@ -272,7 +308,7 @@ pub fn evaluate_sheet(source: [Str], number: Int) -> PlacedSheet {
   claim if fails Refusal(refusal) {
     if parse(source) returns script {
       1 <= number <= script.sheets.size
-        and is_refusal_of(refusal.problems, script.sequences, section_of(script, number - 1))
+        and is_refusal_of_sheet(refusal.problems, script, number - 1)
     }
   }
 
@@ -283,7 +319,12 @@ pub fn evaluate_sheet(source: [Str], number: Int) -> PlacedSheet {
 
   index = number - 1
   (outer, inner) = section_around(parsed, index)
-  var layouts = lay_out_sheets(parsed.sequences, parsed.sheets[outer..inner + 1])
+  earlier_problems = flag_odd_sheets(parsed.sheets[..outer])
+  var layouts = lay_out_sheets(parsed.sequences, parsed.sheets[outer..inner + 1]) catch refusal {
+    fail Refusal { problems: earlier_problems + refusal.problems }
+  }
+
+  if not earlier_problems.is_empty() { fail Refusal { problems: earlier_problems } }
 
   // The stitches at this sheet's center only go through sheets that were just checked.
   prove every other in 0..parsed.sheets.size { is_sewn_with(parsed, other, index) } by {

@@ -161,10 +161,21 @@ const good = "fold left under right; spine left"
 const open_spine = "fold left under right; spine right"
 
 test "one sheet is laid out, with the book's pages, between sheets that can't be" {
-  script = "sheet 3x1; spine left; sheet 2x1; {good}; sheet 2x1; {open_spine}"
+  script = "sheet 3x2; spine left; sheet 2x1; {good}; sheet 2x1; {open_spine}"
   expect flagged_by_sheet(script) == [[2], [], [8]]
   expect evaluate_sheet(script.split(';').list(), 2).layout.paging
-    == Paging { first_page: 7, leaf_count: 2 }
+    == Paging { first_page: 13, leaf_count: 2 }
+}
+
+test "each odd sheet of an earlier section is flagged, before the section's own problems" {
+  odd = "sheet 3x1; spine left; sheet 1x1{each("", " inside")}; spine left"
+  expect flagged_by_sheet("{odd}; sheet 2x1; {good}; sheet 2x1; {open_spine}")[2..]
+    == [[1, 3], [1, 3, 10]]
+}
+
+test "an odd sheet has just its usual problem in its own section, and none in an earlier one" {
+  expect flagged_by_sheet("sheet 2x1; {good}; sheet 3x1; spine left; sheet 2x1 inside; {good}")
+    == [[], [5], [5]]
 }
 
 test "a sheet is refused for the problems of its section, and for no others" {

@@ -152,6 +152,7 @@ fn find_centers(signature: Signature, paging: Paging) -> List<Int> {
 pub fn impose(signature: Signature, paging: Paging) -> Layout {
   require paging.leaf_count == signature.bundle.leaves.size
   claim result.sheet == signature.bundle.sheet and result.paging == paging
+  claim result.paging.leaf_count % 2 == 0
   claim reads_in_order(result, signature.bundle.leaves, signature.binding)
   claim has_no_stray_page(result)
   claim has_no_missing_page(result) by {

@@ -21,6 +21,7 @@ pub data SheetPlan {
   paging: Paging,
   steps: List<Step>,
   binding: Binding,
+  sheet_line: Int,
   spine_line: Int,
 } where paging.leaf_count == sheet.columns * sheet.rows
 
@@ -249,6 +250,7 @@ fn Parser.into_script(take self) -> Script {
       paging: pagings[index],
       steps: body.steps,
       binding,
+      sheet_line: body.line,
       spine_line,
     })
   }

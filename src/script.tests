@@ -15,6 +15,7 @@ test "a script is read, whatever its spacing and comments" {
       paging: Paging { first_page: 1, leaf_count: 6 },
       steps,
       binding,
+      sheet_line: 3,
       spine_line: 5,
     },
   ]

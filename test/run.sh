@@ -113,3 +113,9 @@ expect_text err 'the bundle is still 3 x 1 leaves'
 expect_exit 2 "$PROGRAM" --sheet 20002 unfinished.fold
 expect_text err 'the script has 20001 sheets'
 [ ! -s out ]
+
+# Each of 20,000 odd sheets is flagged, for the good one that follows them.
+sed 's/^sheet 2 x 2/sheet 3 x 3/' long.fold | cat - folio.fold > odd.fold
+expect_exit 1 "$PROGRAM" --sheet 20001 odd.fold
+[ "$(grep -c 'error: no folding can bind an odd number of leaves' err)" = 20000 ]
+[ ! -s out ]
