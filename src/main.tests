@@ -915,3 +915,16 @@ test "a sheet is drawn after an even one that isn't folded, and before an odd on
     expect run_sheet("2", script) == CommandResult { stdout }
   })
 }
+
+test "a comment with a line separator doesn't hide the sheet after it" with scenarios {
+  with_tool(() => {
+    hidden = "# next\nsheet 2 x 1\nfold left under right\nspine left".replace("\n", "\u{2028}")
+    script = "{folio}{hidden}\n"
+    run = run_book(script)
+    expect run.exit_code == 1 and run.stdout == ""
+    expect run.stderr.starts_with(
+      "book.fold:4: error: this comment has U+2028, which some editors show as a new line\n"
+    )
+    for number in ["1", "2"] { expect run_sheet(number, script) == run }
+  })
+}
