@@ -146,3 +146,58 @@ test "whatever isn't ASCII is named and placed, unless it's in a comment" (drawn
 
   panic("the script was accepted")
 }
+
+// What Unicode counts as a line break, apart from LF and CR.
+table Break           | text: Str  | code: Str {
+  vertical_tab        | "\u{b}"    | "000B"
+  form_feed           | "\u{c}"    | "000C"
+  next_line           | "\u{85}"   | "0085"
+  line_separator      | "\u{2028}" | "2028"
+  paragraph_separator | "\u{2029}" | "2029"
+}
+
+fn Break.message(self) -> Text {
+  "this comment has U+{@code}, which some editors show as a new line"
+}
+
+// Adds a comment to a line of a good script, or else on a line of its own after the last.
+fn check_comment(index: Int, comment: [u8]) {
+  var lines = every_statement.lines().map(line => copy line.bytes)
+  lines.push([])
+  lines[index].extend(concat(["#", comment]))
+  text = decode(lines.join("\n"))
+
+  breaks = Break.all.filter(each => comment.contains(each.text))
+  if breaks.min_by(each => comment.cut_bytes(each.text).0.size) is some(first) {
+    _ = parse(text.lines()) catch problem {
+      expect problem == Problem { line: index + 1, message: first.message() }
+      return
+    }
+
+    panic("the script was accepted")
+  }
+
+  expect parse(text.lines()) == parse(every_statement.lines())
+}
+
+type CommentPart = byte(u8) | character(Char) | line_break(Break)
+
+test "a comment is refused for its first line break, and otherwise changes nothing" (
+  parts: List<CommentPart>,
+) {
+  comment = parts.flat_map(part => match part {
+    :byte(byte) => List.filled(1, byte)
+    :character(character) => concat(["{character}"])
+    :line_break(line_break) => concat([line_break.text])
+  })
+
+  // LF or CR would end the comment.
+  check_comment(each(0..7), comment.filter(byte => byte is not '\n' | '\r'))
+}
+
+test "a part of a line break's bytes isn't one, and doesn't hide one" {
+  damaged = each(Break.next_line, :line_separator).text.bytes
+  piece = if each(false, true) { damaged[1..] } else { damaged[..damaged.size - 1] }
+  check_comment(0, piece)
+  check_comment(0, concat([piece, each(Break.all).text]))
+}
