@@ -41,7 +41,8 @@ None.
 - When another spine would hold every leaf, the error names it. The fold is still what's flagged, as
   long as the chosen spine has one.
 - A line ends with LF, CR LF or CR, and a script may mix them. Byte-order marks are ignored, so
-  scripts can be joined into one book.
+  scripts can be joined into one book. Outside a comment, a form feed is just a space.
+- If a statement and its comment are both wrong, only the statement's mistake is reported.
 - Only a comment can have anything but ASCII. Elsewhere, the error gives the character's place and
   code, since it may not be visible.
 - Keywords are in lower case, and names are case-sensitive. `sheet 4x2` needs no spaces.

@@ -278,20 +278,34 @@ fn Parser.read_statement(edit self, line: Int, keyword: Str, words: [Str]) {
   }
 }
 
-// The text of a saved script, with LF wherever an editor would show the end of a line. Only a
-// comment can hold anything but ASCII, so its encoding doesn't matter. Byte-order marks are dropped
-// everywhere, since each of several files that were joined may have one.
+// The text of a saved script, with LF at the end of each line. Only a comment can hold anything but
+// ASCII, so bytes that aren't UTF-8 do no harm. Byte-order marks are dropped everywhere, since
+// each of several files that were joined may have one.
 pub fn decode(input: [u8]) -> Text {
   input.utf8_lossy().replace("\r\n", "\n").replace("\r", "\n").replace("\u{feff}", "")
 }
+
+fn code_of(character: Char) -> Text { "U+{Int(character).hex(4).upper_ascii()}" }
 
 // A statement can look right and still have a character that doesn't show, such as a no-break
 // space.
 fn point_out_non_ascii(statement: Str) -> Text? {
   characters = statement.char_list()
   index = try characters.find_where(character => character.utf8_size() > 1)
-  code = Int(characters[index]).hex(4).upper_ascii()
-  "Character {index + 1} of this line is U+{code}, and only a comment can have anything but ASCII."
+  code = code_of(characters[index])
+  "Character {index + 1} of this line is {code}, and only a comment can have anything but ASCII."
+}
+
+// What follows one of these characters could look like a statement, though it's still the comment.
+fn check_for_line_break(comment: Str, line: Int) {
+  for character in comment.chars {
+    if character is '\u{b}' | '\u{c}' | '\u{85}' | '\u{2028}' | '\u{2029}' {
+      fail Problem {
+        line,
+        message: "this comment has {code_of(character)}, which some editors show as a new line",
+      }
+    }
+  }
 }
 
 // Fails with the first Problem.
@@ -301,12 +315,15 @@ pub fn parse(source: [Str]) -> Script {
   var parser = Parser {}
   for index, text in source {
     line = index + 1
-    statement = text.cut('#').0
+    (statement, rest) = text.cut('#')
     words = statement.words().list()
-    [keyword, ..] = words else continue
-    parser.read_statement(line, keyword, words[1..]) catch mistake {
-      fail Problem { line, message: mistake.message, cause: point_out_non_ascii(statement) }
+    if words is [keyword, ..] {
+      parser.read_statement(line, keyword, words[1..]) catch mistake {
+        fail Problem { line, message: mistake.message, cause: point_out_non_ascii(statement) }
+      }
     }
+
+    if rest is some(comment) { check_for_line_break(comment, line) }
   }
 
   if parser.open_sequence is some(open) {

@@ -132,8 +132,7 @@ test "whatever isn't ASCII is named and placed, unless it's in a comment" (drawn
   statement = copy lines[index]
   column = at % (statement.size + 1)
 
-  lines[index] = "{statement}#{odd}"
-  expect parse(lines.join("\n").lines()) == parse(every_statement.lines())
+  check_comment(index, "{odd}")
 
   // This comment keeps a byte-order mark from being the first thing in the script.
   lines[index] = "{statement[..column]}{odd}{statement[column..]}"
@@ -200,4 +199,14 @@ test "a part of a line break's bytes isn't one, and doesn't hide one" {
   piece = if each(false, true) { damaged[1..] } else { damaged[..damaged.size - 1] }
   check_comment(0, piece)
   check_comment(0, concat([piece, each(Break.all).text]))
+}
+
+test "a wrong statement is reported before its comment, and a comment before the next line" {
+  line_break = each(Break.all)
+  expect mistake("end # a{line_break.text}b") == "1: this `end` has no `define`"
+  expect mistake("# a{line_break.text}b; end") == "1: {line_break.message()}"
+}
+
+test "a form feed outside a comment is a space" {
+  expect mistake("\u{c}; sheet 2x1\u{c}# a note; spine\u{c}left") == "none"
 }
