@@ -928,3 +928,31 @@ test "a comment with a line separator doesn't hide the sheet after it" with scen
     for number in ["1", "2"] { expect run_sheet(number, script) == run }
   })
 }
+
+test "a spine is suggested only if the sheet opens there, or doesn't have to" with scenarios {
+  with_tool(() => {
+    quarto = "fold top under bottom\nfold left under right\nspine right\n"
+    script = "{folio}sheet 2 x 2 inside\n{quarto}"
+    tucked = run_book(script)
+    expect tucked.exit_code == 1 and tucked.stdout == ""
+    expect tucked.stderr.contains("With these folds, `spine left` would hold every leaf.")
+    for number in ["1", "2"] { expect run_sheet(number, script) == tucked }
+
+    alone = run_book("sheet 2 x 2\n{quarto}")
+    expect alone.exit_code == 1 and alone.stdout == ""
+    expect alone.stderr.contains(
+      "With these folds, `spine left` or `spine top` would hold every leaf."
+    )
+  })
+}
+
+test "no spine is suggested for a roll fold that holds another sheet" with scenarios {
+  with_tool(() => {
+    roll = "fold right 1 over left\n".repeat(3)
+    run = run_book("sheet 4 x 1\n{roll}spine left\n{tucked_folio}")
+    expect run.exit_code == 1 and run.stdout == ""
+    expect run.stderr.contains(
+      "With these folds, no spine would hold every leaf and let the sheet open at its center."
+    )
+  })
+}
