@@ -119,8 +119,7 @@ fn Writer.add_random_sheet(
     spines = match promise {
       :nothing => copy Heading.all[..]
       :holds => job.good_spines()
-      :opens =>
-        job.good_spines().filter(spine => job.bad_joints(spine, heads_for(spine)[0]).is_empty())
+      :opens => job.opening_spines()
     }
 
     if @rng.choice(spines) is some(spine) { return @add_sheet(job, spine, is_inside) }
@@ -154,9 +153,10 @@ fn check_problems(sheets: [Sheet], problems: [Problem]) {
     traces = rest.map(problem => [problem.line] + problem.uses.map(use => use.line))
     count = traces.count(trace => steps.has(trace))
     expect Set.of(traces[..count]).size == count
+    has_to_open = is_inside or holds_another(sheets, index)
     if not job.good_spines().has(spine) {
-      check_refusal(job, spine, head, rest[..count], pages[index], steps)
-    } else if is_inside or holds_another(sheets, index) {
+      check_refusal(job, spine, head, rest[..count], pages[index], steps, has_to_open)
+    } else if has_to_open {
       joints = job.bad_joints(spine, head)
       expect count == min(joints.size, 1)
       if count > 0 { check_shut(joints, rest[0], pages[index], steps) }
@@ -294,7 +294,7 @@ test "every folding of a small sheet goes inside another like it, or is refused"
   (columns, rows) = each((2, 1), (1, 2), (2, 2), (3, 2), (2, 3), (4, 1), (1, 4))
   var accepted = 0
   for seed, job in every_folding(columns, rows) {
-    for spine in job.good_spines() {
+    for spine in Heading.all {
       var writer = Writer { rng: random.new(u64(seed)) }
       sheets = [writer.add_sheet(job, spine, false), writer.add_sheet(job, spine, true)]
       accepted += Int(check_script(writer.lines, sheets))

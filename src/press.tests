@@ -79,6 +79,26 @@ pub fn Job.bad_joints(self, spine: Heading, head: Heading) -> List<Joint> {
   })
 }
 
+// The spines that would hold every leaf and let the sheet open at its center.
+pub fn Job.opening_spines(self) -> List<Heading> {
+  @good_spines().filter(spine => @bad_joints(spine, heads_for(spine)[0]).is_empty())
+}
+
+// What a planner should be told when this sheet would lose leaves.
+fn Job.advice(self, has_to_open: Bool) -> Text {
+  if @columns * @rows % 2 == 1 {
+    return "A spine holds leaves in pairs, so no folding can bind a sheet with an odd number of them."
+  }
+
+  spines = if has_to_open { @opening_spines() } else { @good_spines() }
+  if has_to_open and spines.is_empty() {
+    return "With these folds, no spine would hold every leaf and let the sheet open at its center."
+  }
+
+  names = spines.map(spine => "`spine {spine.name}`")
+  "With these folds, {names.join(" or ")} would hold every leaf."
+}
+
 pub fn heads_for(spine: Heading) -> List<Heading> {
   Heading.all.filter(head => (head.x == 0) != (spine.x == 0))
 }
@@ -176,6 +196,7 @@ pub fn check_refusal(
   problems: [Problem],
   pages: [Int],
   steps: [List<Int>],
+  has_to_open: Bool = false,
 ) {
   history = job.history(Paper(job.columns, job.rows))
   folded = history[history.size - 1]
@@ -186,7 +207,7 @@ pub fn check_refusal(
     loose.extend([(pages[2 * place], step), (pages[2 * place + 1], step)])
   }
 
-  spines = job.good_spines().map(good => "`spine {good.name}`").join(" or ")
+  advice = job.advice(has_to_open)
   var flagged = List<(Int, List<Int>)>()
   for problem in problems {
     loss =
@@ -199,8 +220,7 @@ pub fn check_refusal(
     expect problem.message.ends_with(
       " {(lost.size / 2).with_noun("leaf", "leaves")} would be loose"
     )
-    expect problem.notes().has("With these folds, {spines} would hold every leaf.")
-      == (spines != "")
+    expect problem.notes().last_items(2) == [loss, advice]
   }
 
   expect not loose.is_empty()
