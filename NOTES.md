@@ -16,6 +16,8 @@ None.
    its center, unless rule 9 withholds it. Then stitches through the named spread hold every leaf.
 8. A sheet that's shown by itself is drawn just as it is in the whole book, with the same pages.
 9. I never get a sheet's layout when an earlier sheet has an odd number of leaves.
+10. When a sheet would lose leaves, the suggested spines are exactly those that would leave it with
+    no problem.
 
 ## Other rules that a user would notice
 - Every fold goes through all the layers and runs between pages. There are no fold-outs.
@@ -38,8 +40,8 @@ None.
   option is given twice, the last one counts.
 - That fold is the first to make a crease that breaks the rule on opening. If it makes several, the
   error names the two leaves of just one, which has the earliest page.
-- When another spine would hold every leaf, the error names it. The fold is still what's flagged, as
-  long as the chosen spine has one.
+- When another spine is suggested, the fold is still what's flagged, as long as the chosen spine has
+  one.
 - A line ends with LF, CR LF or CR, and a script may mix them. Byte-order marks are ignored, so
   scripts can be joined into one book. Outside a comment, a form feed is just a space.
 - If a statement and its comment are both wrong, only the statement's mistake is reported.

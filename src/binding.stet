@@ -12,6 +12,11 @@ import ./geometry { Edge, Extent, Fold, can_fold, extent_after, one_leaf }
 // The edges of the folded bundle that become the book's spine and the top of its pages.
 pub data Binding { spine: Edge, head: Edge } where spine.axis != head.axis
 
+// The binding that a script gets if it names no head.
+pub fn Binding.along(spine: Edge) -> Binding {
+  Binding { spine, head: if spine.axis == :across { :top } else { :left } }
+}
+
 // Whether `b` is the next panel after `a`, toward `edge` of the flat sheet.
 pub spec fn adjoins(a: Panel, edge: Edge, b: Panel) -> Bool {
   step = if edge.is_far { 1 } else { -1 }

@@ -89,8 +89,8 @@ fn lay_out(sequences: [Sequence], plan: SheetPlan) -> Layout {
   folded = Bundle.after_folds(plan.sheet, folds)
   signature = bind(folded, plan.binding)
     else fail Refusal { problems: explain_loose_leaves(sequences, plan, folds, folded) }
-  shares_section = plan.paging.is_inside or plan.paging.holds_another()
-  if shares_section and opening_problem(sequences, plan, folds, signature) is some(problem) {
+  if plan.paging.shares_section()
+      and opening_problem(sequences, plan, folds, signature) is some(problem) {
     fail Refusal { problems: [problem] }
   }
 

@@ -1,10 +1,11 @@
 // Explains why a bundle can't be bound: the step responsible, and the pages that would fall out.
-import ./binding { Binding, cut_edge_at_spine, fold_that_strands, holds_every_leaf, is_held }
+import ./binding { Binding, bind, cut_edge_at_spine, fold_that_strands, holds_every_leaf, is_held }
 import ./bundle { Bundle, Leaf }
 import ./creases { responsible_step }
 import ./folding { flags_step }
 import ./geometry { Edge, Fold, can_fold, one_leaf }
 import ./layout { leaf_in_book, leaf_index }
+import ./opening { can_open }
 import ./paging { Paging, book_page, end_of, leaf_with }
 import ./problem { PageRange, Problem, includes }
 import ./script { Sequence, SheetPlan, can_run }
@@ -105,18 +106,29 @@ fn page_ranges(paging: Paging, leaf_indexes: [Int]) -> List<PageRange> {
   ranges
 }
 
-// If a sheet has an even number of columns, its left and right edges end up on the same side of the
-// bundle, and the other side is all folds. The same goes for rows. So some spine always works,
-// unless the number of leaves is odd.
-fn advice(bundle: Bundle) -> Text {
-  if bundle.leaves.size % 2 == 1 {
-    return "A spine holds leaves in pairs, so no folding can bind a sheet with an odd number of them."
-  }
+// The spines that would leave this folded sheet with no problem.
+fn find_good_spines(bundle: Bundle, paging: Paging) -> List<Edge> {
+  require bundle.extent == one_leaf
 
-  spines = Edge.all
-    .filter(spine => bundle.leaves.all(leaf => cut_edge_at_spine(bundle, spine, leaf) is none))
-    .map(spine => "`spine {spine.name}`")
-  "With these folds, {spines.join(" or ")} would hold every leaf."
+  Edge.all.filter(spine => is_good_spine(bundle, paging, spine))
+}
+
+fn is_good_spine(bundle: Bundle, paging: Paging, spine: Edge) -> Bool {
+  require bundle.extent == one_leaf
+
+  signature = bind(bundle, Binding.along(spine)) else return false
+  not paging.shares_section() or can_open(signature)
+}
+
+// If a sheet has an even number of columns, its left and right edges end up on the same side of the
+// bundle, and the other side is all folds. The same goes for rows. So some spine always holds,
+// unless the number of leaves is odd.
+fn why_no_spine_is_good(leaf_count: Int) -> Text {
+  if leaf_count % 2 == 1 {
+    "A spine holds leaves in pairs, so no folding can bind a sheet with an odd number of them."
+  } else {
+    "With these folds, no spine would hold every leaf and let the sheet open at its center."
+  }
 }
 
 // The places in the book of the leaves that have this edge of the sheet at the spine.
@@ -195,23 +207,29 @@ fn find_stranded(plan: SheetPlan, folds: [Fold], bundle: Bundle) -> List<(Size?,
 fn explain(
   sequences: [Sequence],
   plan: SheetPlan,
-  bundle: Bundle,
   culprit: Size?,
   stranded: Stranded,
+  good_spines: [Edge],
 ) -> Problem {
-  require bundle.extent == one_leaf
   proved require can_run(sequences, plan.steps)
   claim flags_step(result, sequences, plan, culprit else written_out(sequences, plan.steps).size)
   claim are_pages_of(result.loose_pages, plan.paging, stranded.leaf_indexes)
 
   leaves = stranded.leaf_indexes.size.with_noun("leaf", "leaves")
   loose_pages = page_ranges(plan.paging, stranded.leaf_indexes)
+  advice: Text? = if good_spines.is_empty() {
+    why_no_spine_is_good(plan.paging.leaf_count)
+  } else {
+    none
+  }
+
   spine = plan.binding.spine.name
   index = culprit else return Problem {
     line: plan.spine_line,
     message: "the bundle has no fold at its {spine} edge, so {leaves} would be loose",
     loose_pages,
-    advice: advice(bundle),
+    good_spines,
+    advice,
   }
 
   edges = stranded.cut_edges.map(edge => edge.name).join(" and ")
@@ -224,7 +242,8 @@ fn explain(
     message: "this fold prevents binding: {leaves} would be loose",
     cause,
     loose_pages,
-    advice: advice(bundle),
+    good_spines,
+    advice,
   }
 }
 
@@ -248,6 +267,7 @@ pub fn explain_loose_leaves(
 
   spec stack = bundle.leaves
   groups = find_stranded(plan, folds, bundle)
+  good_spines = find_good_spines(bundle, plan.paging)
   var problems = List<Problem>()
   for done, (culprit, stranded) in groups {
     invariant problems.size == done
@@ -256,7 +276,7 @@ pub fn explain_loose_leaves(
         and are_pages_of(problems[i].loose_pages, plan.paging, groups[i].1.leaf_indexes)
     }
 
-    problems.push(explain(sequences, plan, bundle, culprit, stranded))
+    problems.push(explain(sequences, plan, culprit, stranded, good_spines))
   }
 
   prove every i in 0..groups.size {

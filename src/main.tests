@@ -575,7 +575,7 @@ test "a gate fold around another sheet loses pages from both its runs" with scen
           8 | fold left over right
         It puts the sheet's left and right edges in line with a crease that ends up at the spine (line 9).
         Pages 3-4, 13-14 would fall out.
-        With these folds, `spine right` would hold every leaf.
+        With these folds, no spine would hold every leaf and let the sheet open at its center.
       impose: the layout is withheld
 
       """

@@ -184,6 +184,12 @@ fn find_bad_creases(signature: Signature) -> List<Crease> {
   creases
 }
 
+pub fn can_open(signature: Signature) -> Bool {
+  claim result == opens_at_center(signature.bundle.leaves, signature.binding)
+
+  find_bad_creases(signature).is_empty()
+}
+
 // The index of the fold that creases this grid line of the flat sheet.
 fn fold_that_creases(sheet: Extent, folds: [Fold], axis: Axis, line: Int) -> Size {
   require 0 < line < sheet.along(axis)

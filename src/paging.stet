@@ -65,6 +65,8 @@ pub fn Paging.last_page(self) -> Int { @first_page + (2 * @leaf_count + @pages_i
 
 pub fn Paging.holds_another(self) -> Bool { @pages_inside > 0 }
 
+pub fn Paging.shares_section(self) -> Bool { @is_inside or @holds_another() }
+
 pub spec fn page_count(pagings: [Paging]) -> Int { pagings.sum(paging => 2 * paging.leaf_count) }
 
 // A section starts after all the pages of the sheets before it. A tucked sheet starts after the

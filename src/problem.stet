@@ -1,4 +1,5 @@
 // What's wrong with a script, and how that's shown to its author.
+import ./geometry { Edge }
 
 // A line that runs a named sequence.
 pub data Use { line: Int, name: Text }
@@ -24,13 +25,15 @@ fn JoinedLeaves.explain(self) -> Text {
 }
 
 // Lines are counted from 1. If `line` is in a sequence, `uses` says how the sheet got there,
-// innermost first. The `cause` and the `advice` are sentences.
+// innermost first. The `cause` and the `advice` are sentences. Any of the `good_spines` would mend
+// a sheet that has `loose_pages`.
 pub data Problem {
   line: Int,
   uses: List<Use> = [],
   message: Text,
   cause: Text? = none,
   loose_pages: List<PageRange> = [],
+  good_spines: List<Edge> = [],
   joined_leaves: JoinedLeaves? = none,
   advice: Text? = none,
 }
@@ -42,6 +45,11 @@ pub fn Problem.notes(self) -> List<Text> {
   if not @loose_pages.is_empty() {
     ranges = @loose_pages.map(range => "{range.first}-{range.last}")
     notes.push("Pages {ranges.join(", ")} would fall out.")
+  }
+
+  if not @good_spines.is_empty() {
+    spines = @good_spines.map(spine => "`spine {spine.name}`")
+    notes.push("With these folds, {spines.join(" or ")} would hold every leaf.")
   }
 
   if @joined_leaves is some(joined) { notes.push(joined.explain()) }

@@ -116,10 +116,7 @@ fn read_fold(words: [Str]) -> FoldStep {
 // spine EDGE [head EDGE]
 fn read_binding(words: [Str]) -> Binding {
   match words {
-    [word] => {
-      spine = read_edge(word)
-      Binding { spine, head: if spine.axis == :across { :top } else { :left } }
-    }
+    [word] => Binding.along(read_edge(word))
     [spine_word, "head", head_word] => {
       spine = read_edge(spine_word)
       head = read_edge(head_word)
