@@ -1,5 +1,5 @@
 // Runs a script: folds each of its sheets, binds it and lays out its pages.
-import ./binding { bind, holds_every_leaf }
+import ./binding { Binding, bind, holds_every_leaf }
 import ./book { has_each_page_once, sheets_make_a_book }
 import ./bundle { Bundle, Leaf }
 import ./folding { flags_step, folds_down, plan_folds, scripted_folds }
@@ -63,6 +63,13 @@ spec fn covers_sheet(problems: [Problem], sequences: [Sequence], plan: SheetPlan
   }
 }
 
+// Whether the problem suggests just the spines with which the sheet could be bound, by either head.
+spec fn suggests_what_works(problem: Problem, sequences: [Sequence], plan: SheetPlan) -> Bool {
+  every binding: Binding {
+    problem.good_spines.has(binding.spine) == can_be_bound(sequences, SheetPlan { ..plan, binding })
+  }
+}
+
 // Whether this sheet really has the problem, at the step that's flagged.
 spec fn is_problem_of(problem: Problem, sequences: [Sequence], plan: SheetPlan) -> Bool {
   folds = scripted_folds(sequences, plan)
@@ -71,6 +78,7 @@ spec fn is_problem_of(problem: Problem, sequences: [Sequence], plan: SheetPlan) 
       and flags_first_bad_crease(problem, sequences, plan, folds, scripted_stack(sequences, plan))
   } else if folds_down(sequences, plan) {
     lists_only_its_own_pages(problem, sequences, plan, folds, scripted_stack(sequences, plan))
+      and suggests_what_works(problem, sequences, plan)
   } else {
     flags_step(problem, sequences, plan, folds.size) and problem.loose_pages.is_empty()
   }

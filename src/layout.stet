@@ -280,8 +280,9 @@ proof fn odd_lines_are_at_the_spine(signature: Signature) {
 }
 
 // The leaf in the far corner is held too, so the sheet's far edge is an even line.
-proof fn leaves_come_in_pairs(signature: Signature) {
+pub proof fn leaves_come_in_pairs(signature: Signature) {
   claim signature.bundle.sheet.along(signature.binding.spine.axis) % 2 == 0
+  claim signature.bundle.leaves.size % 2 == 0
 
   odd_lines_are_at_the_spine(signature)
   stack = signature.bundle.leaves

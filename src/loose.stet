@@ -5,7 +5,7 @@ import ./creases { responsible_step }
 import ./folding { flags_step }
 import ./geometry { Edge, Fold, can_fold, one_leaf }
 import ./layout { leaf_in_book, leaf_index }
-import ./opening { can_open }
+import ./opening { can_open, opens_at_center }
 import ./paging { Paging, book_page, end_of, leaf_with }
 import ./problem { PageRange, Problem, includes }
 import ./script { Sequence, SheetPlan, can_run }
@@ -106,15 +106,30 @@ fn page_ranges(paging: Paging, leaf_indexes: [Int]) -> List<PageRange> {
   ranges
 }
 
+spec fn is_good_binding(stack: [Leaf], paging: Paging, binding: Binding) -> Bool {
+  holds_every_leaf(stack, binding.spine)
+    and (not paging.shares_section() or opens_at_center(stack, binding))
+}
+
+spec fn are_good_spines(spines: [Edge], stack: [Leaf], paging: Paging) -> Bool {
+  every binding: Binding {
+    spines.has(binding.spine) == is_good_binding(stack, paging, binding)
+  }
+}
+
 // The spines that would leave this folded sheet with no problem.
 fn find_good_spines(bundle: Bundle, paging: Paging) -> List<Edge> {
   require bundle.extent == one_leaf
+  claim are_good_spines(result, bundle.leaves, paging)
 
   Edge.all.filter(spine => is_good_spine(bundle, paging, spine))
 }
 
 fn is_good_spine(bundle: Bundle, paging: Paging, spine: Edge) -> Bool {
   require bundle.extent == one_leaf
+  claim every binding: Binding {
+    if binding.spine == spine { result == is_good_binding(bundle.leaves, paging, binding) }
+  }
 
   signature = bind(bundle, Binding.along(spine)) else return false
   not paging.shares_section() or can_open(signature)
@@ -214,6 +229,7 @@ fn explain(
   proved require can_run(sequences, plan.steps)
   claim flags_step(result, sequences, plan, culprit else written_out(sequences, plan.steps).size)
   claim are_pages_of(result.loose_pages, plan.paging, stranded.leaf_indexes)
+  claim result.good_spines == good_spines
 
   leaves = stranded.leaf_indexes.size.with_noun("leaf", "leaves")
   loose_pages = page_ranges(plan.paging, stranded.leaf_indexes)
@@ -263,6 +279,10 @@ pub fn explain_loose_leaves(
     lists_only_its_own_pages(problem, sequences, plan, folds, bundle.leaves)
   }
 
+  claim every problem in result {
+    are_good_spines(problem.good_spines, bundle.leaves, plan.paging)
+  }
+
   claim result.is_empty() == holds_every_leaf(bundle.leaves, plan.binding.spine)
 
   spec stack = bundle.leaves
@@ -271,6 +291,7 @@ pub fn explain_loose_leaves(
   var problems = List<Problem>()
   for done, (culprit, stranded) in groups {
     invariant problems.size == done
+    invariant every problem in problems { problem.good_spines == good_spines }
     invariant every i in 0..done {
       flags_step(problems[i], sequences, plan, groups[i].0 else folds.size)
         and are_pages_of(problems[i].loose_pages, plan.paging, groups[i].1.leaf_indexes)

@@ -8,7 +8,7 @@ import ./bundle { Leaf, Panel, flat_line }
 import ./creases { creasing_step, creases_after_fold, is_crease, place_of }
 import ./folding { flags_step }
 import ./geometry { Axis, Edge, Extent, Fold, can_fold, extent_after }
-import ./layout { leaf_in_book, leaf_index }
+import ./layout { leaf_in_book, leaf_index, leaves_come_in_pairs }
 import ./paging { Paging, book_page, center_of, is_in_first_half }
 import ./problem { JoinedLeaves, Problem }
 import ./script { Sequence, SheetPlan, can_run }
@@ -184,8 +184,35 @@ fn find_bad_creases(signature: Signature) -> List<Crease> {
   creases
 }
 
+// The other head only reverses the order of the leaves, which swaps the two halves.
+proof fn opens_with_either_head(stack: [Leaf], binding: Binding, other: Binding) {
+  require stack.size <= Int.max_value(), stack.size % 2 == 0, binding.spine == other.spine
+  claim if opens_at_center(stack, binding) { opens_at_center(stack, other) }
+
+  if binding != other and opens_at_center(stack, binding) {
+    prove every crease: Crease { not is_bad_crease(stack, other, crease) } by {
+      if 0 <= crease.earlier < crease.later < stack.size {
+        prove not is_bad_crease(stack, binding, Crease {
+          earlier: stack.size - 1 - crease.later,
+          later: stack.size - 1 - crease.earlier,
+          edge: crease.edge.opposite(),
+        })
+      }
+    }
+  }
+}
+
+// The answer is the same for either head.
 pub fn can_open(signature: Signature) -> Bool {
-  claim result == opens_at_center(signature.bundle.leaves, signature.binding)
+  claim every binding: Binding {
+    if binding.spine == signature.binding.spine {
+      result == opens_at_center(signature.bundle.leaves, binding)
+    }
+  } by {
+    leaves_come_in_pairs(signature)
+    opens_with_either_head(signature.bundle.leaves, signature.binding, binding)
+    opens_with_either_head(signature.bundle.leaves, binding, signature.binding)
+  }
 
   find_bad_creases(signature).is_empty()
 }
