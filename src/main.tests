@@ -956,3 +956,17 @@ test "no spine is suggested for a roll fold that holds another sheet" with scena
     )
   })
 }
+
+test "a mistyped `inside` is named, and the number isn't blamed" with scenarios {
+  with_tool(() => {
+    script = "{folio}sheet 2 x 1 Inside\nfold left under right\nspine left\n"
+    stderr = """
+      book.fold:4: error: expected `inside` or the end of the line, but found `Inside`
+          4 | sheet 2 x 1 Inside
+      impose: the layout is withheld
+
+      """
+    expect run_book(script) == CommandResult { exit_code: 1, stderr }
+    expect run_sheet("1", script) == CommandResult { exit_code: 1, stderr }
+  })
+}
