@@ -210,3 +210,39 @@ test "a wrong statement is reported before its comment, and a comment before the
 test "a form feed outside a comment is a space" {
   expect mistake("\u{c}; sheet 2x1\u{c}# a note; spine\u{c}left") == "none"
 }
+
+table Word | text: Str {
+  inside   | "inside"
+  capital  | "Inside"
+  longer   | "insides"
+  number   | "1"
+  times    | "x"
+  size     | "2x1"
+}
+
+test "after a good size, the first word that doesn't belong is named" (
+  columns: u8,
+  rows: u8,
+  words: List<Word>,
+) {
+  size = "{Int(columns) + 1}{each("x", " x", "x ", " \tx ")}{Int(rows) + 1}"
+  is_inside = each(false, true)
+  rest = (if is_inside { [Word.inside] + words } else { copy words }).map(word => word.text)
+  found = mistake("sheet 2x1; spine left; sheet {size} {rest.join(" ")}; spine left")
+
+  allowed = Int(rest.first() == "inside")
+  wanted = if allowed == 0 { "`inside` or the end" } else { "the end" }
+  if rest.get(allowed) is some(stray) {
+    expect found == "3: expected {wanted} of the line, but found `{stray}`"
+  } else {
+    expect found == "none"
+  }
+}
+
+test "a bad size is still blamed, whatever follows it" {
+  expect mistake("sheet 0 x 1 Inside") == "1: a number of leaves has to be at least 1"
+  expect mistake("sheet 2 x 0 inside") == "1: a number of leaves has to be at least 1"
+
+  rows = each("one Inside", "0 Inside", "inside 1")
+  expect mistake("sheet 2 x {rows}") == "1: expected a number of leaves, but found `{rows}`"
+}
