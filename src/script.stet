@@ -79,6 +79,17 @@ fn read_size(words: [Str]) -> Extent {
   Extent { columns: read_length(columns.trim()), rows: read_length(rows.trim()) }
 }
 
+// A size has one to three words, as in `4x2` or `4 x 2`. If these don't start with a good one,
+// there's no telling where it ends, so it's taken to be all of them but a final `inside`.
+fn count_size_words(words: [Str]) -> Int {
+  for count in 1..=min(words.size, 3) {
+    _ = read_size(words[..count]) catch _ { continue }
+    return count
+  }
+
+  if words.last() == "inside" { words.size - 1 } else { words.size }
+}
+
 // A sheet whose spine hasn't been picked yet.
 data OpenSheet { line: Int, sheet: Extent, is_inside: Bool, steps: List<Step> = [] }
 
@@ -86,9 +97,20 @@ data OpenSheet { line: Int, sheet: Extent, is_inside: Bool, steps: List<Step> = 
 fn read_sheet(line: Int, words: [Str]) -> OpenSheet {
   claim if succeeds { result.steps.is_empty() }
 
-  is_inside = words.last() == "inside"
-  size = if is_inside { words[..words.size - 1] } else { words }
-  OpenSheet { line, sheet: read_size(size), is_inside }
+  count = count_size_words(words)
+  sheet = read_size(words[..count])
+  is_inside = match words[count..] {
+    [] => false
+    ["inside"] => true
+    ["inside", stray, ..] => fail Mistake {
+      message: "expected the end of the line, but found `{stray}`",
+    }
+    [stray, ..] => fail Mistake {
+      message: "expected `inside` or the end of the line, but found `{stray}`",
+    }
+  }
+
+  OpenSheet { line, sheet, is_inside }
 }
 
 // fold EDGE [COUNT] over|under OPPOSITE

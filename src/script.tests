@@ -41,9 +41,12 @@ test "`inside` is the last word of a sheet that isn't the first" {
   expect mistake("{first}; sheet {each("inside", "2 inside", "2 x inside")}")
     == "3: write a sheet as `sheet COLUMNS x ROWS`, as in `sheet 4 x 2`"
 
-  rows = each("1inside", "1 Inside", "1 inside 1")
-  expect mistake("{first}; sheet 2 x {rows}")
-    == "3: expected a number of leaves, but found `{rows}`"
+  expect mistake("{first}; sheet 2 x 1inside")
+    == "3: expected a number of leaves, but found `1inside`"
+  expect mistake("{first}; sheet 2 x 1 Inside")
+    == "3: expected `inside` or the end of the line, but found `Inside`"
+  expect mistake("{first}; sheet 2 x 1 inside 1")
+    == "3: expected the end of the line, but found `1`"
   expect mistake("sheet 2x1; sheet 2x1 inside")
     == "2: the sheet from line 1 needs a `spine` before another starts"
 }
@@ -59,7 +62,7 @@ test "a sheet's size is checked" {
     == "1: write a sheet as `sheet COLUMNS x ROWS`, as in `sheet 4 x 2`"
   expect mistake("sheet 0 x 2") == "1: a number of leaves has to be at least 1"
   expect mistake("sheet -4 x 2") == "1: expected a number of leaves, but found `-4`"
-  expect mistake("sheet 4 x 2 2") == "1: expected a number of leaves, but found `2 2`"
+  expect mistake("sheet 4 x 2 2") == "1: expected `inside` or the end of the line, but found `2`"
   expect mistake("sheet 1 x 9223372036854775808") == "1: 9223372036854775808 is too large a number"
   expect mistake("sheet 4294967296 x 4294967296")
     == "1: this makes more leaves than a computer can hold"
