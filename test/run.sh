@@ -99,6 +99,11 @@ sed '/^Sheet 2:/,/^Each arrow/{/^Each arrow/!d;}' holder.out | cmp - out
 expect_exit 0 "$PROGRAM" --sheet 2 holder.fold
 sed -n '/^Sheet 2:/,$p' holder.out | cmp - out
 
+# Two spines would hold the large sheet's leaves, but it opens at only one.
+awk '/^spine/ && !spines++ { $0 = "spine right" } { print }' holder.fold > loose-holder.fold
+expect_exit 1 "$PROGRAM" loose-holder.fold
+expect_text err 'With these folds, `spine left` would hold every leaf.'
+
 # The innermost of 20,000 sheets knows its section, though the sheet after it can't be folded.
 printf 'sheet 3 x 1\nspine left\n' | cat tucked.fold - > unfinished.fold
 expect_exit 0 "$PROGRAM" --sheet 20000 < unfinished.fold
