@@ -1,7 +1,9 @@
 # Notes
 
 ## Open questions about the spec
-None.
+- Should a stray word after a fold be named, as one after a sheet's size is? `fold left over right now`
+  is read as a fold with a count, and gets "expected a number of leaves, but found `over`". The ticket
+  gives new words only for a `sheet` line, so this stays for now.
 
 ## Rules that must always hold
 1. Sheets that I print, fold, tuck, gather and trim as the script says read upright and in order.

@@ -1,5 +1,8 @@
 # Reviews
 
+The owner has since settled all nine questions below. The program was changed for 1, 4 and 6, and the
+others stay as built.
+
 ## 2027-01-06, at 04bcb1a
 
 **No bug was found.**
