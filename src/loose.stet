@@ -291,7 +291,6 @@ pub fn explain_loose_leaves(
   var problems = List<Problem>()
   for done, (culprit, stranded) in groups {
     invariant problems.size == done
-    invariant every problem in problems { problem.good_spines == good_spines }
     invariant every i in 0..done {
       flags_step(problems[i], sequences, plan, groups[i].0 else folds.size)
         and are_pages_of(problems[i].loose_pages, plan.paging, groups[i].1.leaf_indexes)
