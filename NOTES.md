@@ -1,10 +1,5 @@
 # Notes
 
-## Open questions about the spec
-- Should a stray word after a fold be named, as one after a sheet's size is? `fold left over right now`
-  is read as a fold with a count, and gets "expected a number of leaves, but found `over`". The ticket
-  gives new words only for a `sheet` line, so this stays for now.
-
 ## Rules that must always hold
 1. Sheets that I print, fold, tuck, gather and trim as the script says read upright and in order.
 2. Every page is printed exactly once, and no part of the sheet is left without one.
@@ -22,36 +17,40 @@
     no problem.
 
 ## Other rules that a user would notice
-- Every fold goes through all the layers and runs between pages. There are no fold-outs.
-- A sheet that's a section by itself needn't open at its center. If the folds at its spine don't
-  nest, it gets its layout and exit code 0, with a note that names each spread to sew through.
-- The step that's flagged for a loose leaf is the first fold that lines the leaf's cut edge up with a
-  crease. If the spine has no fold at all, it's the `spine` step.
-- A book always opens with its spine on the reader's left. So a spine at the top of the bundle gives
-  pages that print sideways, and not a calendar.
-- Every page number that's shown is the book's, in errors too. A refused sheet still takes up its
-  pages. If it holds another and has an odd number of leaves, its middle leaf is in its first half.
-- Every sheet is checked, or with `--sheet`, every sheet of that sheet's section, and just the sizes
-  of those before it. A problem with any of those withholds the whole output, and all their problems
-  are shown. Two odd sheets are both flagged, though their leaves add up to an even number.
-- A line that can't be read stops the script there, even if `--sheet` names an earlier sheet or one
-  that isn't there. Otherwise each sheet that's checked reports its first impossible fold, or else
-  each step that's responsible for a loose leaf, or else, in a section of several sheets, the one
-  fold that keeps it from opening.
-- The number for `--sheet` is written in digits alone, as in a script, and may be of any size. If the
-  option is given twice, the last one counts.
-- That fold is the first to make a crease that breaks the rule on opening. If it makes several, the
-  error names the two leaves of just one, which has the earliest page.
-- When another spine is suggested, the fold is still what's flagged, as long as the chosen spine has
-  one.
-- A line ends with LF, CR LF or CR, and a script may mix them. Byte-order marks are ignored, so
-  scripts can be joined into one book. Outside a comment, a form feed is just a space.
-- If a statement and its comment are both wrong, only the statement's mistake is reported.
+
+### Reading a script and the command line
+- A line ends with LF, CR LF or CR, and a script may mix them. Outside a comment, a form feed is just
+  a space.
+- Byte-order marks are ignored, so scripts can be joined into one book, as long as no two of them
+  define the same name.
 - Only a comment can have anything but ASCII. Elsewhere, the error gives the character's place and
   code, since it may not be visible.
 - Keywords are in lower case, and names are case-sensitive. `sheet 4x2` needs no spaces.
 - A sequence may be defined anywhere outside another, and lasts to the end of the script. It can't
   be empty, be defined twice or use itself.
-- Sheets have no size limit, except that a script with more than 2^48 leaves is refused, since no
-  list can hold them. A smaller one that's correctly folded but doesn't fit in memory stops the
-  program, with exit code 102 or by the system.
+- The number for `--sheet` is written in digits alone, as in a script, and may be of any size. If the
+  option is given twice, the last one counts.
+
+### Folding and binding
+- Every fold goes through all the layers and runs between pages. There are no fold-outs.
+- A book always opens with its spine on the reader's left. So a spine at the top of the bundle gives
+  pages that print sideways, and not a calendar.
+- A sheet that's a section by itself needn't open at its center. If the folds at its spine don't
+  nest, it gets its layout and exit code 0, with a note that names each spread to sew through.
+- A script with more than 2^48 leaves is refused, since no list can hold them. A smaller one that's
+  correctly folded but doesn't fit in memory stops the program, with exit code 102 or by the system.
+
+### What a refusal reports
+- The first line that can't be read is the only mistake reported, even if `--sheet` names a sheet
+  that isn't there. If its statement and its comment are both wrong, it's the statement's mistake.
+- Once a script is read, every sheet is checked, or with `--sheet`, every sheet of that sheet's
+  section, and just the sizes of those before it. A problem with any of them withholds the whole
+  output, and each reports its own, so two odd sheets are both flagged, though their leaves add up to
+  an even number. A sheet whose folds are checked reports the first of these that it has:
+  1. Its first impossible fold, or a `spine` that comes before it's folded down to one leaf.
+  2. Each step that's responsible for a loose leaf. As long as the chosen spine has a fold, that step
+     is a fold, even when another spine is suggested.
+  3. In a section of several sheets, the first fold to make a crease that keeps it from opening. If
+     that fold makes several, the error names the two leaves of just one, which has the earliest page.
+- Every page number that's shown is the book's, in errors too. A refused sheet still takes up its
+  pages. If it holds another and has an odd number of leaves, its middle leaf is in its first half.
