@@ -2,9 +2,9 @@
 // model of paper.
 import random
 import ./drawing { draw, draw_sheet }
-import ./evaluate { NoSuchSheet, Refusal, evaluate, evaluate_sheet }
+import ./evaluate { NoSuchSheet, evaluate, evaluate_sheet }
 import ./paper { Heading }
-import ./problem { Problem }
+import ./problem { Problem, Refusal }
 import ./press {
   Job, check_layout, check_refusal, check_shut, every_folding, heads_for, random_job,
 }

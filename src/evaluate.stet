@@ -1,119 +1,18 @@
 // Runs a script: folds each of its sheets, binds it and lays out its pages.
-import ./binding { Binding, bind, holds_every_leaf }
 import ./book { has_each_page_once, sheets_make_a_book }
-import ./bundle { Bundle, Leaf }
-import ./folding { flags_step, folds_down, plan_folds, scripted_folds }
-import ./layout {
-  Layout, has_no_missing_page, has_no_stray_page, impose, marks_the_spine, reads_in_order,
+import ./judging {
+  can_be_bound, covers_sheet, is_laid_out_from, is_layout_of, is_problem_of, lay_out,
+  scripted_stack,
 }
-import ./loose { explain_loose_leaves, lists_every_loose_page, lists_only_its_own_pages }
-import ./opening {
-  flags_first_bad_crease, open_sheet_is_sewn, opening_problem, opens_at_center, sews_every_leaf,
-}
+import ./layout { Layout }
+import ./opening { open_sheet_is_sewn, sews_every_leaf }
 import ./paging { Paging, center_of }
-import ./problem { Problem }
+import ./problem { Problem, Refusal }
 import ./script { Script, Sequence, SheetPlan, can_run, parse }
 import ./sections { are_in_reading_order, is_tucked_into, sheets_nest_or_follow }
-import ./stack { stack_after }
-
-// One bad sheet spoils its section and the book, so a refusal comes with no layout at all.
-pub type Refusal { pub readonly problems: List<Problem> }
-  claim not @problems.is_empty()
-
-// A sheet's leaves from the top down, once it's folded as its script says.
-spec fn scripted_stack(sequences: [Sequence], plan: SheetPlan) -> [Leaf] {
-  stack_after(plan.sheet, scripted_folds(sequences, plan))
-}
-
-spec fn holds_together(sequences: [Sequence], plan: SheetPlan) -> Bool {
-  folds_down(sequences, plan)
-    and holds_every_leaf(scripted_stack(sequences, plan), plan.binding.spine)
-}
-
-// A sheet that's a section by itself needn't open.
-spec fn can_be_bound(sequences: [Sequence], plan: SheetPlan) -> Bool {
-  is_alone = not plan.paging.is_inside and plan.paging.pages_inside == 0
-  holds_together(sequences, plan)
-    and (is_alone or opens_at_center(scripted_stack(sequences, plan), plan.binding))
-}
-
-// Whether a layout is right for the size, folds, spine, head and pages that the script gives.
-spec fn is_layout_of(layout: Layout, sequences: [Sequence], plan: SheetPlan) -> Bool {
-  stack = scripted_stack(sequences, plan)
-  layout.sheet == plan.sheet
-    and layout.paging == plan.paging
-    and stack.size == plan.paging.leaf_count
-    and stack.size % 2 == 0
-    and reads_in_order(layout, stack, plan.binding)
-    and has_no_stray_page(layout)
-    and has_no_missing_page(layout)
-    and marks_the_spine(layout, stack, plan.binding.spine)
-}
-
-// Whether the problems leave out nothing that's wrong with this sheet. That's the first step that
-// can't be carried out, or else each page that would fall out, or else the fold that keeps it shut.
-spec fn covers_sheet(problems: [Problem], sequences: [Sequence], plan: SheetPlan) -> Bool {
-  folds = scripted_folds(sequences, plan)
-  if holds_together(sequences, plan) {
-    any problem in problems { is_problem_of(problem, sequences, plan) }
-  } else if folds_down(sequences, plan) {
-    lists_every_loose_page(problems, sequences, plan, folds, scripted_stack(sequences, plan))
-  } else {
-    any problem in problems { flags_step(problem, sequences, plan, folds.size) }
-  }
-}
-
-// Whether the problem suggests just the spines with which the sheet could be bound, by either head.
-spec fn suggests_what_works(problem: Problem, sequences: [Sequence], plan: SheetPlan) -> Bool {
-  every binding: Binding {
-    problem.good_spines.has(binding.spine) == can_be_bound(sequences, SheetPlan { ..plan, binding })
-  }
-}
-
-// Whether this sheet really has the problem, at the step that's flagged.
-spec fn is_problem_of(problem: Problem, sequences: [Sequence], plan: SheetPlan) -> Bool {
-  folds = scripted_folds(sequences, plan)
-  if holds_together(sequences, plan) {
-    not can_be_bound(sequences, plan)
-      and flags_first_bad_crease(problem, sequences, plan, folds, scripted_stack(sequences, plan))
-  } else if folds_down(sequences, plan) {
-    lists_only_its_own_pages(problem, sequences, plan, folds, scripted_stack(sequences, plan))
-      and suggests_what_works(problem, sequences, plan)
-  } else {
-    flags_step(problem, sequences, plan, folds.size) and problem.loose_pages.is_empty()
-  }
-}
-
-fn lay_out(sequences: [Sequence], plan: SheetPlan) -> Layout {
-  proved require can_run(sequences, plan.steps)
-  claim succeeds == can_be_bound(sequences, plan)
-  claim if succeeds { is_layout_of(result, sequences, plan) }
-  claim if fails refusal {
-    covers_sheet(refusal.problems, sequences, plan)
-      and every problem in refusal.problems { is_problem_of(problem, sequences, plan) }
-  }
-
-  folds = plan_folds(sequences, plan) catch problem { fail Refusal { problems: [problem] } }
-  folded = Bundle.after_folds(plan.sheet, folds)
-  signature = bind(folded, plan.binding)
-    else fail Refusal { problems: explain_loose_leaves(sequences, plan, folds, folded) }
-  if plan.paging.shares_section()
-      and opening_problem(sequences, plan, folds, signature) is some(problem) {
-    fail Refusal { problems: [problem] }
-  }
-
-  impose(signature, plan.paging)
-}
 
 spec fn can_all_be_bound(script: Script) -> Bool {
   every plan in script.sheets { can_be_bound(script.sequences, plan) }
-}
-
-// A sheet's layout depends only on its plan, and not on which others are laid out with it.
-spec fn is_laid_out_from(layout: Layout, sequences: [Sequence], plan: SheetPlan) -> Bool {
-  can_run(sequences, plan.steps)
-    and lay_out(sequences, plan) returns made
-    and identical(layout, made)
 }
 
 // No sheet is dropped, each has its own layout, and together they have each page once, in order.
@@ -200,7 +99,7 @@ pub fn evaluate(source: [Str]) -> List<Layout> {
     }
   }
 
-  parsed = parse(source) catch problem { fail Refusal { problems: [problem] } }
+  parsed = parse(source) catch problem { fail Refusal([problem]) }
   lay_out_all(parsed)
 }
 
@@ -320,7 +219,7 @@ pub fn evaluate_sheet(source: [Str], number: Int) -> PlacedSheet {
     }
   }
 
-  parsed = parse(source) catch problem { fail Refusal { problems: [problem] } }
+  parsed = parse(source) catch problem { fail Refusal([problem]) }
   if not (1 <= number <= parsed.sheets.size) {
     fail NoSuchSheet { sheet_count: parsed.sheets.size }
   }
@@ -329,10 +228,10 @@ pub fn evaluate_sheet(source: [Str], number: Int) -> PlacedSheet {
   (outer, inner) = section_around(parsed, index)
   earlier_problems = flag_odd_sheets(parsed.sheets[..outer])
   var layouts = lay_out_sheets(parsed.sequences, parsed.sheets[outer..inner + 1]) catch refusal {
-    fail Refusal { problems: earlier_problems + refusal.problems }
+    fail Refusal(earlier_problems + refusal.problems)
   }
 
-  if not earlier_problems.is_empty() { fail Refusal { problems: earlier_problems } }
+  if not earlier_problems.is_empty() { fail Refusal(earlier_problems) }
 
   // The stitches at this sheet's center only go through sheets that were just checked.
   prove every other in 0..parsed.sheets.size { is_sewn_with(parsed, other, index) } by {
@@ -408,7 +307,7 @@ fn lay_out_sheets(sequences: [Sequence], sheets: [SheetPlan]) -> List<Layout> {
     })
   }
 
-  if layouts.size < sheets.size { fail Refusal { problems } }
+  if layouts.size < sheets.size { fail Refusal(problems) }
   layouts
 }
 

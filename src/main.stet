@@ -5,7 +5,8 @@
 import cli
 import io
 import ./drawing
-import ./evaluate { NoSuchSheet, Refusal, evaluate, evaluate_sheet }
+import ./evaluate { NoSuchSheet, evaluate, evaluate_sheet }
+import ./problem { Refusal }
 import ./script { decode }
 
 // A number that's too large for a Size is read as the largest one, which no script has either.

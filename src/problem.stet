@@ -78,6 +78,16 @@ pub fn Problem.describe(self, file: Str, source: [Str]) -> Text {
   out.join("\n").replace("\u{1b}", `\x1b`)
 }
 
+// One bad sheet spoils its section and the book, so a refusal comes with no layout at all.
+pub type Refusal { pub readonly problems: List<Problem> }
+  claim not @problems.is_empty()
+
+pub fn Refusal.new(take problems: List<Problem>) -> Refusal {
+  proved require not problems.is_empty()
+
+  Refusal { problems }
+}
+
 test "a problem quotes its line" {
   problem = Problem { line: 2, message: "no such edge", advice: "Try left." }
   expect problem.describe("a.fold", ["sheet 2 x 1", "  spine up"])
