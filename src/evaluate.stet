@@ -2,14 +2,13 @@
 import ./book { has_each_page_once, sheets_make_a_book }
 import ./judging {
   can_be_bound, covers_sheet, is_laid_out_from, is_layout_of, is_problem_of, lay_out,
-  scripted_stack,
 }
 import ./layout { Layout }
-import ./opening { open_sheet_is_sewn, sews_every_leaf }
-import ./paging { Paging, center_of }
+import ./paging { Paging }
 import ./problem { Problem, Refusal }
 import ./script { Script, Sequence, SheetPlan, can_run, parse }
-import ./sections { are_in_reading_order, is_tucked_into, sheets_nest_or_follow }
+import ./sections { are_in_reading_order }
+import ./stitches { is_sewn_together, is_sewn_with, stitches_hold_every_leaf, stitches_hold_sheet }
 
 spec fn can_all_be_bound(script: Script) -> Bool {
   every plan in script.sheets { can_be_bound(script.sequences, plan) }
@@ -24,68 +23,6 @@ spec fn is_book_of(layouts: [Layout], script: Script) -> Bool {
     })
     and has_each_page_once(layouts)
     and are_in_reading_order(layouts.map(layout => layout.paging))
-}
-
-// Stitches through the center of a section's innermost sheet hold every leaf of that section.
-spec fn is_sewn_together(script: Script) -> Bool {
-  every inner in 0..script.sheets.size {
-    every index in 0..script.sheets.size { is_sewn_with(script, index, inner) }
-  }
-}
-
-spec fn is_sewn_with(script: Script, index: Int, inner: Int) -> Bool {
-  require 0 <= index < script.sheets.size, 0 <= inner < script.sheets.size
-
-  pagings = script.sheets.map(each => each.paging)
-  plan = script.sheets[index]
-  is_innermost = pagings[inner].is_inside and pagings[inner].pages_inside == 0
-  if is_innermost and (index == inner or is_tucked_into(pagings, inner, index)) {
-    sews_every_leaf(
-      scripted_stack(script.sequences, plan),
-      plan.binding,
-      plan.paging,
-      center_of(pagings[inner]),
-    )
-  } else {
-    true
-  }
-}
-
-proof fn stitches_hold_every_leaf(script: Script) {
-  require can_all_be_bound(script)
-  require every plan in script.sheets {
-    scripted_stack(script.sequences, plan).size == plan.paging.leaf_count
-  }
-
-  claim is_sewn_together(script)
-
-  prove every inner in 0..script.sheets.size {
-    every index in 0..script.sheets.size { is_sewn_with(script, index, inner) }
-  } by {
-    stitches_hold_sheet(script, index, inner)
-  }
-}
-
-proof fn stitches_hold_sheet(script: Script, index: Int, inner: Int) {
-  require 0 <= index < script.sheets.size, 0 <= inner < script.sheets.size
-  require can_be_bound(script.sequences, script.sheets[index])
-  require scripted_stack(script.sequences, script.sheets[index]).size
-    == script.sheets[index].paging.leaf_count
-  claim is_sewn_with(script, index, inner)
-
-  pagings = script.sheets.map(each => each.paging)
-  plan = script.sheets[index]
-  if pagings[inner].is_inside
-      and pagings[inner].pages_inside == 0
-      and (index == inner or is_tucked_into(pagings, inner, index)) {
-    if index != inner { sheets_nest_or_follow(pagings, index, inner) }
-    open_sheet_is_sewn(
-      scripted_stack(script.sequences, plan),
-      plan.binding,
-      plan.paging,
-      center_of(pagings[inner]),
-    )
-  }
 }
 
 // Returns a layout for each sheet, or fails with a Refusal that has the problems of them all.
