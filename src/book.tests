@@ -2,7 +2,8 @@
 // model of paper.
 import random
 import ./drawing { draw, draw_sheet }
-import ./evaluate { NoSuchSheet, evaluate, evaluate_sheet }
+import ./evaluate { evaluate }
+import ./one_sheet { NoSuchSheet, evaluate_sheet }
 import ./paper { Heading }
 import ./problem { Problem, Refusal }
 import ./press {

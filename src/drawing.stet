@@ -1,7 +1,7 @@
 // Draws layouts as text.
-import ./evaluate { PlacedSheet }
 import ./geometry { Edge }
 import ./layout { Layout, Side, Spot }
+import ./one_sheet { PlacedSheet }
 import ./paging { Paging }
 
 const key = "Each arrow points to the top of its page. Double lines are the folds at the spine.\n"

@@ -106,7 +106,8 @@ test "the middle leaf of a refused sheet comes before the sheets inside it" {
 const sewing =
   "The sheets of a section are opened at their centers, and sewn once through them all."
 
-const zigzag = "fold left 1 over right; fold left 1 under right; fold left over right; spine left"
+pub const zigzag =
+  "fold left 1 over right; fold left 1 under right; fold left over right; spine left"
 
 test "a zigzag can't be the outer or the innermost sheet of a section" {
   folio = "fold left under right; spine left"
@@ -141,63 +142,4 @@ test "sequences that stand for 2^100 folds stop at the first one that can't be m
 
   expect problems("{script}; sheet 8x1; do s100; spine left")
     == ["2: the bundle is only 1 leaf wide, so this fold would cross its pages"]
-}
-
-// Takes a script as `problems` does, and returns the lines that are flagged for each of its sheets.
-fn flagged_by_sheet(script: Str) -> List<List<Int>> {
-  List.filled_by(script.count("sheet"), index => {
-    _ = evaluate_sheet(script.split(';').list(), index + 1) catch e {
-      return match e {
-        Refusal(refusal) => refusal.problems.map(problem => problem.line)
-        NoSuchSheet(_) => panic("the script has this sheet")
-      }
-    }
-
-    []
-  })
-}
-
-const good = "fold left under right; spine left"
-const open_spine = "fold left under right; spine right"
-
-test "one sheet is laid out, with the book's pages, between sheets that can't be" {
-  script = "sheet 3x2; spine left; sheet 2x1; {good}; sheet 2x1; {open_spine}"
-  expect flagged_by_sheet(script) == [[2], [], [8]]
-  expect evaluate_sheet(script.split(';').list(), 2).layout.paging
-    == Paging { first_page: 13, leaf_count: 2 }
-}
-
-test "each odd sheet of an earlier section is flagged, before the section's own problems" {
-  odd = "sheet 3x1; spine left; sheet 1x1{each("", " inside")}; spine left"
-  expect flagged_by_sheet("{odd}; sheet 2x1; {good}; sheet 2x1; {open_spine}")[2..]
-    == [[1, 3], [1, 3, 10]]
-}
-
-test "an odd sheet has just its usual problem in its own section, and none in an earlier one" {
-  expect flagged_by_sheet("sheet 2x1; {good}; sheet 3x1; spine left; sheet 2x1 inside; {good}")
-    == [[], [5], [5]]
-}
-
-test "a sheet is refused for the problems of its section, and for no others" {
-  section = "sheet 4x1; {zigzag}; sheet 2x1 inside; {good}; sheet 2x1 inside; {open_spine}"
-  expect flagged_by_sheet(
-    "{section}; sheet 2x1; {good}; sheet 2x1 inside; {good}; sheet 2x1; spine left"
-  ) == [[2, 11], [2, 11], [2, 11], [], [], [19]]
-}
-
-test "a sheet in another section isn't folded, however large it is" {
-  halves = "fold top over bottom; fold left under right; ".repeat(20)
-  script = "sheet 1048576 x 1048576; {halves}spine left; sheet 2x1; {good}"
-  expect evaluate_sheet(script.split(';').list(), 2).layout.paging.first_page == (1 << 41) + 1
-}
-
-test "a sheet that isn't there gives the count, whether or not the others can be bound" {
-  script = "sheet 2x1; {good}; sheet 2x1 inside; {each(good, open_spine)}"
-  number = each(Int.min_value(), 0, 3, Int.max_value())
-  expect evaluate_sheet(script.split(';').list(), number) fails NoSuchSheet { sheet_count: 2 }
-}
-
-test "a script that can't be read is refused, whichever sheet is asked for" {
-  expect flagged_by_sheet("sheet 2x1; {good}; sheet 2x1; fold up; spine left") == [[5], [5]]
-  expect evaluate_sheet(["sheet 2x1"], 9) fails Refusal { .. }
 }

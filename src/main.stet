@@ -5,7 +5,8 @@
 import cli
 import io
 import ./drawing
-import ./evaluate { NoSuchSheet, evaluate, evaluate_sheet }
+import ./evaluate { evaluate }
+import ./one_sheet { NoSuchSheet, evaluate_sheet }
 import ./problem { Refusal }
 import ./script { decode }
 
