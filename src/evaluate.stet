@@ -1,7 +1,7 @@
 // Runs a script for the whole book: lays out all of its sheets, or gathers their problems.
 import ./book { has_each_page_once, sheets_make_a_book }
 import ./judging {
-  can_be_bound, covers_sheet, is_laid_out_from, is_layout_of, is_problem_of, lay_out,
+  can_be_bound, covers_sheet, is_problem_of, is_right_layout, is_what_lay_out_returns, lay_out,
 }
 import ./layout { Layout }
 import ./problem { Problem, Refusal }
@@ -17,8 +17,8 @@ spec fn can_all_be_bound(script: Script) -> Bool {
 spec fn is_book_of(layouts: [Layout], script: Script) -> Bool {
   layouts.size == script.sheets.size
     and (every index, layout in layouts {
-      is_layout_of(layout, script.sequences, script.sheets[index])
-        and is_laid_out_from(layout, script.sequences, script.sheets[index])
+      is_right_layout(layout, script.sequences, script.sheets[index])
+        and is_what_lay_out_returns(layout, script.sequences, script.sheets[index])
     })
     and has_each_page_once(layouts)
     and are_in_reading_order(layouts.map(layout => layout.paging))
@@ -68,8 +68,8 @@ pub fn lay_out_sheets(sequences: [Sequence], sheets: [SheetPlan]) -> List<Layout
   claim succeeds == every plan in sheets { can_be_bound(sequences, plan) }
   claim if succeeds {
     result.size == sheets.size and every index, layout in result {
-      is_layout_of(layout, sequences, sheets[index])
-        and is_laid_out_from(layout, sequences, sheets[index])
+      is_right_layout(layout, sequences, sheets[index])
+        and is_what_lay_out_returns(layout, sequences, sheets[index])
     }
   }
 
@@ -84,8 +84,8 @@ pub fn lay_out_sheets(sequences: [Sequence], sheets: [SheetPlan]) -> List<Layout
     invariant (layouts.size == done) == every i in 0..done { can_be_bound(sequences, sheets[i]) }
     invariant if layouts.size == done {
       every i in 0..done {
-        is_layout_of(layouts[i], sequences, sheets[i])
-          and is_laid_out_from(layouts[i], sequences, sheets[i])
+        is_right_layout(layouts[i], sequences, sheets[i])
+          and is_what_lay_out_returns(layouts[i], sequences, sheets[i])
       }
     }
 

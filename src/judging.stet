@@ -29,7 +29,11 @@ pub spec fn can_be_bound(sequences: [Sequence], plan: SheetPlan) -> Bool {
 }
 
 // Whether a layout is right for the size, folds, spine, head and pages that the script gives.
-pub spec fn is_layout_of(layout: Layout, sequences: [Sequence], plan: SheetPlan) -> Bool {
+//
+// A spine holds leaves in pairs, so no layout is right for an odd number of them. `evaluate_sheet`
+// relies on that: it looks for odd sheets only in earlier sections, since laying out its own
+// section rules them out there.
+pub spec fn is_right_layout(layout: Layout, sequences: [Sequence], plan: SheetPlan) -> Bool {
   stack = scripted_stack(sequences, plan)
   layout.sheet == plan.sheet
     and layout.paging == plan.paging
@@ -78,7 +82,7 @@ pub spec fn is_problem_of(problem: Problem, sequences: [Sequence], plan: SheetPl
 pub fn lay_out(sequences: [Sequence], plan: SheetPlan) -> Layout {
   proved require can_run(sequences, plan.steps)
   claim succeeds == can_be_bound(sequences, plan)
-  claim if succeeds { is_layout_of(result, sequences, plan) }
+  claim if succeeds { is_right_layout(result, sequences, plan) }
   claim if fails refusal {
     covers_sheet(refusal.problems, sequences, plan)
       and every problem in refusal.problems { is_problem_of(problem, sequences, plan) }
@@ -96,8 +100,14 @@ pub fn lay_out(sequences: [Sequence], plan: SheetPlan) -> Layout {
   impose(signature, plan.paging)
 }
 
-// A sheet's layout depends only on its plan, and not on which others are laid out with it.
-pub spec fn is_laid_out_from(layout: Layout, sequences: [Sequence], plan: SheetPlan) -> Bool {
+// Whether a layout is the very one that `lay_out` gives for this plan. Two right layouts could
+// still differ in their spreads to sew, so it takes this to show that a sheet is the same by itself
+// as in the whole book.
+pub spec fn is_what_lay_out_returns(
+  layout: Layout,
+  sequences: [Sequence],
+  plan: SheetPlan,
+) -> Bool {
   can_run(sequences, plan.steps)
     and lay_out(sequences, plan) returns made
     and identical(layout, made)

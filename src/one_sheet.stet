@@ -1,6 +1,6 @@
 // Runs a script for `--sheet`: lays out one sheet of the book, and folds only its section.
 import ./evaluate { evaluate, is_refusal_of, lay_out_sheets }
-import ./judging { can_be_bound, is_laid_out_from, is_layout_of }
+import ./judging { can_be_bound, is_right_layout, is_what_lay_out_returns }
 import ./layout { Layout }
 import ./paging { Paging }
 import ./problem { Problem, Refusal }
@@ -55,8 +55,8 @@ spec fn has_good_sheet(script: Script, index: Int) -> Bool {
 spec fn is_sheet_of(placed: PlacedSheet, script: Script, index: Int) -> Bool {
   0 <= index < script.sheets.size
     and placed.index == index
-    and is_layout_of(placed.layout, script.sequences, script.sheets[index])
-    and is_laid_out_from(placed.layout, script.sequences, script.sheets[index])
+    and is_right_layout(placed.layout, script.sequences, script.sheets[index])
+    and is_what_lay_out_returns(placed.layout, script.sequences, script.sheets[index])
     and placed.outer == section_around(script, index).0
     and placed.outer_paging == script.sheets[placed.outer].paging
 }
