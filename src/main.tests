@@ -1,7 +1,8 @@
 // These tests run the real main on a simulated machine.
 import server/scenarios { CommandResult, run_command, start_command, write_file }
+import ./samples { define_quarto, folio, gate_fold, octavo, quarto, shut_quarto, tucked, zigzag }
 
-const folio = "sheet 2 x 1  # four pages\nfold left under right\nspine left head top\n"
+const commented_folio = "sheet 2 x 1  # four pages\nfold left under right\nspine left head top\n"
 
 const folio_layout = """
   Sheet 1: 2 x 1 leaves, pages 1-4
@@ -21,28 +22,43 @@ const folio_layout = """
   """
 
 fn with_tool(scene: fn()) {
-  scenarios.run(main, autostart: false, files: [("folio.fold", folio)], scene)
+  scenarios.run(main, autostart: false, files: [("folio.fold", commented_folio)], scene)
+}
+
+fn run_book(script: Str) -> CommandResult {
+  write_file("book.fold", script)
+  run_command("book.fold")
+}
+
+fn run_sheet(number: Str, script: Str) -> CommandResult {
+  write_file("book.fold", script)
+  run_command("--sheet {number} book.fold")
 }
 
 test "a script comes from a file or from standard input" with scenarios {
   with_tool(() => {
     expect run_command("folio.fold") == CommandResult { stdout: folio_layout }
-    expect run_command("", input: folio) == CommandResult { stdout: folio_layout }
-    expect run_command("-", input: folio) == CommandResult { stdout: folio_layout }
+    expect run_command("", input: commented_folio) == CommandResult { stdout: folio_layout }
+    expect run_command("-", input: commented_folio) == CommandResult { stdout: folio_layout }
   })
 }
 
 test "a byte-order mark, CR LF and a comment in Latin-1 are accepted" with scenarios {
   with_tool(() => {
-    write_file("odd.fold", concat(["\u{feff}", folio.replace("\n", "\r\n"), "# caf", [0xe9]]))
+    write_file("odd.fold", concat([
+      "\u{feff}",
+      commented_folio.replace("\n", "\r\n"),
+      "# caf",
+      [0xe9],
+    ]))
     expect run_command("odd.fold") == CommandResult { stdout: folio_layout }
   })
 }
 
 test "a comment that ends with CR doesn't hide the sheet after it" with scenarios {
   with_tool(() => {
-    insert = "# The insert\n{folio}".replace("\n", "\r")
-    run = run_command("", input: "{folio}{insert}")
+    insert = "# The insert\n{commented_folio}".replace("\n", "\r")
+    run = run_command("", input: "{commented_folio}{insert}")
     expect run.exit_code == 0
     expect run.stdout.contains("Sheet 2: 2 x 1 leaves, pages 5-8")
   })
@@ -50,8 +66,8 @@ test "a comment that ends with CR doesn't hide the sheet after it" with scenario
 
 test "two scripts that each have a byte-order mark can be joined" with scenarios {
   with_tool(() => {
-    expect run_command("", input: "\u{feff}{folio}".repeat(2))
-      == CommandResult { stdout: run_command("", input: folio.repeat(2)).stdout }
+    expect run_command("", input: "\u{feff}{commented_folio}".repeat(2))
+      == CommandResult { stdout: run_command("", input: commented_folio.repeat(2)).stdout }
   })
 }
 
@@ -80,7 +96,7 @@ fn restyle(script: Str, styles: LineStyles) -> Text {
 
 test "a script means the same however its lines are saved" (styles: LineStyles) with scenarios {
   with_tool(() => {
-    book = "{folio}\n# The insert\n{folio}"
+    book = "{commented_folio}\n# The insert\n{commented_folio}"
     layouts = run_command("", input: book).stdout
     expect layouts.contains("Sheet 2: 2 x 1 leaves, pages 5-8")
     expect run_command("", input: restyle(book, styles)) == CommandResult { stdout: layouts }
@@ -107,7 +123,7 @@ test "a no-break space is pointed out" with scenarios {
 
 test "a mistake in a later sheet withholds the whole layout" with scenarios {
   with_tool(() => {
-    write_file("book.fold", "{folio}sheet 2 x 1\nfold top over bottom\nspine left\n")
+    write_file("book.fold", "{folio}\nsheet 2 x 1\nfold top over bottom\nspine left\n")
     stderr = """
       book.fold:5: error: the bundle is only 1 leaf tall, so this fold would cross its pages
           5 | fold top over bottom
@@ -122,7 +138,7 @@ test "every problem of every sheet is shown, in order" with scenarios {
   with_tool(() => {
     roll =
       "fold right 1 over left\nfold right 1 over left\nfold left over right\nfold right over left"
-    script = "sheet 6 x 1\n{roll}\nspine left\n{folio}sheet 2 x 1\nspine left\n"
+    script = "sheet 6 x 1\n{roll}\nspine left\n{folio}\nsheet 2 x 1\nspine left\n"
     stderr = """
       <stdin>:3: error: this fold prevents binding: 1 leaf would be loose
           3 | fold right 1 over left
@@ -229,17 +245,10 @@ test "a sheet that's bound on its first fold gets a layout, and a note on sewing
   })
 }
 
-fn run_book(script: Str) -> CommandResult {
-  write_file("book.fold", script)
-  run_command("book.fold")
-}
-
 test "a folio goes inside another" with scenarios {
   with_tool(() => {
     script = """
-      sheet 2 x 1
-      fold left under right
-      spine left
+      {folio}
       sheet 2x1 inside
       fold left under right
       spine left
@@ -281,23 +290,7 @@ test "a folio goes inside another" with scenarios {
 
 test "a 16, an 8 and a 4 make one section" with scenarios {
   with_tool(() => {
-    script = """
-      define quarto
-        fold top under bottom
-        fold left under right
-      end
-      sheet 4 x 2
-      fold left under right
-      do quarto
-      spine left
-      sheet 2 x 2 inside
-      do quarto
-      spine left
-      sheet 2 x 1 inside
-      fold left under right
-      spine left
-
-      """
+    script = "{define_quarto}\n{octavo}\n{tucked(quarto)}\n{tucked(folio)}\n"
     stdout = """
       Sheet 1: 4 x 2 leaves, pages 1-8 and 21-28
 
@@ -356,21 +349,13 @@ test "a section is gathered between sheets that are by themselves" with scenario
   with_tool(() => {
     script = """
       # A zigzag by itself, a section, and a last sheet by itself.
-      sheet 4 x 1
-      fold left 1 over right
-      fold left 1 under right
-      fold left over right
-      spine left
-      sheet 2 x 1
-      fold left under right
-      spine left
+      {zigzag}
+      {folio}
       sheet 2 x 2 inside
       fold right under left
       fold top under bottom
       spine top head right
-      sheet 2 x 1
-      fold left under right
-      spine left
+      {folio}
 
       """
     stdout = """
@@ -447,9 +432,7 @@ test "a sheet opens though two folds make the creases at its spine" with scenari
       fold right 1 over left
       fold left over right
       spine left
-      sheet 2 x 1 inside
-      fold left under right
-      spine left
+      {tucked(folio)}
 
       """
     stdout = """
@@ -488,7 +471,7 @@ test "a sheet opens though two folds make the creases at its spine" with scenari
 
 test "the first sheet has nothing to go inside" with scenarios {
   with_tool(() => {
-    script = "# There is nothing to tuck this into.\nsheet 2 x 1 inside\nfold left under right\nspine left\n"
+    script = "# There is nothing to tuck this into.\n{tucked(folio)}\n"
     stderr = """
       book.fold:2: error: the first sheet can't be `inside`, since there's none before it to go into
           2 | sheet 2 x 1 inside
@@ -510,9 +493,7 @@ test "a roll fold that closes the center is flagged, with the use that led to it
       do roll
       fold left over right
       spine left
-      sheet 2 x 1 inside
-      fold left under right
-      spine left
+      {tucked(folio)}
 
       """
     stderr = """
@@ -531,16 +512,7 @@ test "a roll fold that closes the center is flagged, with the use that led to it
 
 test "an innermost sheet that's bound on its first fold doesn't open" with scenarios {
   with_tool(() => {
-    script = """
-      sheet 2 x 1
-      fold left under right
-      spine left
-      sheet 2 x 2 inside
-      fold left under right
-      fold top under bottom
-      spine left
-
-      """
+    script = "{folio}\n{tucked(shut_quarto)}\n"
     stderr = """
       book.fold:5: error: this fold keeps the sheet from opening at its center
           5 | fold left under right
@@ -555,21 +527,7 @@ test "an innermost sheet that's bound on its first fold doesn't open" with scena
 
 test "a gate fold around another sheet loses pages from both its runs" with scenarios {
   with_tool(() => {
-    script = """
-      define quarto
-        fold top under bottom
-        fold left under right
-      end
-      sheet 4 x 1
-      fold left 1 over right
-      fold right 1 over left
-      fold left over right
-      spine left
-      sheet 2 x 2 inside
-      do quarto
-      spine left
-
-      """
+    script = "{define_quarto}\n{gate_fold}\n{tucked(quarto)}\n"
     stderr = """
       book.fold:8: error: this fold prevents binding: 2 leaves would be loose
           8 | fold left over right
@@ -605,28 +563,7 @@ test "the booklet is one section, with the pages that its comments give" with sc
   })
 }
 
-fn run_sheet(number: Str, script: Str) -> CommandResult {
-  write_file("book.fold", script)
-  run_command("--sheet {number} book.fold")
-}
-
-const three_sheets = """
-  define quarto
-    fold top under bottom
-    fold left under right
-  end
-  sheet 4 x 2
-  fold left under right
-  do quarto
-  spine left
-  sheet 2 x 2
-  do quarto
-  spine left
-  sheet 2 x 1
-  fold left under right
-  spine left
-
-  """
+const three_sheets = "{define_quarto}\n{octavo}\n{quarto}\n{folio}\n"
 
 test "a sheet by itself keeps its number and the book's pages" with scenarios {
   with_tool(() => {
@@ -654,25 +591,7 @@ test "a sheet by itself keeps its number and the book's pages" with scenarios {
   })
 }
 
-const section_between_folios = """
-  define quarto
-    fold top under bottom
-    fold left under right
-  end
-  sheet 2 x 1
-  fold left under right
-  spine left
-  sheet 2 x 2
-  do quarto
-  spine left
-  sheet 2 x 1 inside
-  fold left under right
-  spine left
-  sheet 2 x 1
-  fold left under right
-  spine left
-
-  """
+const section_between_folios = "{define_quarto}\n{folio}\n{quarto}\n{tucked(folio)}\n{folio}\n"
 
 test "an outer sheet by itself has both its runs, and no Section line" with scenarios {
   with_tool(() => {
@@ -727,16 +646,8 @@ test "an innermost sheet by itself has the Section line" with scenarios {
 test "a sheet between two bad ones is drawn, with its note on sewing" with scenarios {
   with_tool(() => {
     input = """
-      sheet 4 x 1
-      fold left 1 over right
-      fold right 1 over left
-      fold left over right
-      spine left
-      sheet 4 x 1
-      fold left 1 over right
-      fold left 1 under right
-      fold left over right
-      spine left
+      {gate_fold}
+      {zigzag}
       sheet 4 x 2
       fold left under right
       spine left
@@ -772,14 +683,8 @@ test "a sheet that can't be bound is refused without another's problem" with sce
       sheet 4 x 2
       fold left under right
       spine left
-      sheet 4 x 1
-      fold left 1 over right
-      fold right 1 over left
-      fold left over right
-      spine left
-      sheet 2 x 1
-      fold left under right
-      spine left
+      {gate_fold}
+      {folio}
 
       """
     stderr = """
@@ -797,8 +702,7 @@ test "a sheet that can't be bound is refused without another's problem" with sce
 
 test "a good sheet is refused if its section can't be sewn" with scenarios {
   with_tool(() => {
-    shut = "sheet 2 x 2 inside\nfold left under right\nfold top under bottom\nspine left\n"
-    script = "{folio}{shut}sheet 2 x 1 inside\nfold left under right\nspine left\n"
+    script = "{folio}\n{tucked(shut_quarto)}\n{tucked(folio)}\n"
     whole = run_book(script)
     expect whole.exit_code == 1
     expect whole.stderr.starts_with("book.fold:5: error: this fold keeps the sheet from opening")
@@ -809,9 +713,7 @@ test "a good sheet is refused if its section can't be sewn" with scenarios {
 test "a mistake in a later sheet's line still refuses the script" with scenarios {
   with_tool(() => {
     script = """
-      sheet 2 x 1
-      fold left under right
-      spine left
+      {folio}
       sheet 2 x 1
       fold left beneath right
       spine left
@@ -838,7 +740,7 @@ test "a sheet that the script doesn't have gets the count of its sheets" with sc
       }
     }
 
-    expect run_sheet("2", folio) == CommandResult {
+    expect run_sheet("2", "{folio}\n") == CommandResult {
       exit_code: 2,
       stderr: "impose: there's no such sheet: the script has 1 sheet\n",
     }
@@ -872,12 +774,10 @@ test "a sheet is refused after one with an odd number of leaves" with scenarios 
       impose: the layout is withheld
 
       """
-    expect run_sheet("2", "sheet 3 x 1\nspine left\n{folio}")
+    expect run_sheet("2", "sheet 3 x 1\nspine left\n{folio}\n")
       == CommandResult { exit_code: 1, stderr }
   })
 }
-
-const tucked_folio = "sheet 2 x 1 inside\nfold left under right\nspine left\n"
 
 test "a good section is refused after one that has an odd sheet inside it" with scenarios {
   with_tool(() => {
@@ -888,14 +788,15 @@ test "a good section is refused after one that has an odd sheet inside it" with 
       impose: the layout is withheld
 
       """
-    expect run_sheet("4", "{folio}{letter}{folio}{tucked_folio}")
+    expect run_sheet("4", "{folio}\n{letter}{folio}\n{tucked(folio)}\n")
       == CommandResult { exit_code: 1, stderr }
   })
 }
 
 test "a sheet is drawn after an even one that isn't folded, and before an odd one" with scenarios {
   with_tool(() => {
-    script = "sheet 3 x 2  # préface… not folded yet\nspine left\n{folio}sheet 3 x 1\nspine left\n"
+    script =
+      "sheet 3 x 2  # préface… not folded yet\nspine left\n{folio}\nsheet 3 x 1\nspine left\n"
     stdout = """
       Sheet 2: 2 x 1 leaves, pages 13-16
 
@@ -918,8 +819,8 @@ test "a sheet is drawn after an even one that isn't folded, and before an odd on
 
 test "a comment with a line separator doesn't hide the sheet after it" with scenarios {
   with_tool(() => {
-    hidden = "# next\nsheet 2 x 1\nfold left under right\nspine left".replace("\n", "\u{2028}")
-    script = "{folio}{hidden}\n"
+    hidden = "# next\n{folio}".replace("\n", "\u{2028}")
+    script = "{folio}\n{hidden}\n"
     run = run_book(script)
     expect run.exit_code == 1 and run.stdout == ""
     expect run.stderr.starts_with(
@@ -931,14 +832,14 @@ test "a comment with a line separator doesn't hide the sheet after it" with scen
 
 test "a spine is suggested only if the sheet opens there, or doesn't have to" with scenarios {
   with_tool(() => {
-    quarto = "fold top under bottom\nfold left under right\nspine right\n"
-    script = "{folio}sheet 2 x 2 inside\n{quarto}"
-    tucked = run_book(script)
-    expect tucked.exit_code == 1 and tucked.stdout == ""
-    expect tucked.stderr.contains("With these folds, `spine left` would hold every leaf.")
-    for number in ["1", "2"] { expect run_sheet(number, script) == tucked }
+    steps = "fold top under bottom\nfold left under right\nspine right\n"
+    script = "{folio}\nsheet 2 x 2 inside\n{steps}"
+    inside = run_book(script)
+    expect inside.exit_code == 1 and inside.stdout == ""
+    expect inside.stderr.contains("With these folds, `spine left` would hold every leaf.")
+    for number in ["1", "2"] { expect run_sheet(number, script) == inside }
 
-    alone = run_book("sheet 2 x 2\n{quarto}")
+    alone = run_book("sheet 2 x 2\n{steps}")
     expect alone.exit_code == 1 and alone.stdout == ""
     expect alone.stderr.contains(
       "With these folds, `spine left` or `spine top` would hold every leaf."
@@ -949,7 +850,7 @@ test "a spine is suggested only if the sheet opens there, or doesn't have to" wi
 test "no spine is suggested for a roll fold that holds another sheet" with scenarios {
   with_tool(() => {
     roll = "fold right 1 over left\n".repeat(3)
-    run = run_book("sheet 4 x 1\n{roll}spine left\n{tucked_folio}")
+    run = run_book("sheet 4 x 1\n{roll}spine left\n{tucked(folio)}\n")
     expect run.exit_code == 1 and run.stdout == ""
     expect run.stderr.contains(
       "With these folds, no spine would hold every leaf and let the sheet open at its center."
@@ -959,7 +860,7 @@ test "no spine is suggested for a roll fold that holds another sheet" with scena
 
 test "a mistyped `inside` is named, and the number isn't blamed" with scenarios {
   with_tool(() => {
-    script = "{folio}sheet 2 x 1 Inside\nfold left under right\nspine left\n"
+    script = "{folio}\nsheet 2 x 1 Inside\nfold left under right\nspine left\n"
     stderr = """
       book.fold:4: error: expected `inside` or the end of the line, but found `Inside`
           4 | sheet 2 x 1 Inside
