@@ -1,10 +1,12 @@
-// These tests run the real main on a simulated machine.
+// These tests run the real main on a simulated machine. This file has the helpers for that, and
+// tests input, output and the examples. The tests of the other rules are in command/, by topic.
 import server/scenarios { CommandResult, run_command, start_command, write_file }
 import ./samples { define_quarto, folio, gate_fold, octavo, quarto, shut_quarto, tucked, zigzag }
 
-const commented_folio = "sheet 2 x 1  # four pages\nfold left under right\nspine left head top\n"
+pub const commented_folio =
+  "sheet 2 x 1  # four pages\nfold left under right\nspine left head top\n"
 
-const folio_layout = """
+pub const folio_layout = """
   Sheet 1: 2 x 1 leaves, pages 1-4
 
   Front
@@ -21,16 +23,16 @@ const folio_layout = """
 
   """
 
-fn with_tool(scene: fn()) {
+pub fn with_tool(scene: fn()) {
   scenarios.run(main, autostart: false, files: [("folio.fold", commented_folio)], scene)
 }
 
-fn run_book(script: Str) -> CommandResult {
+pub fn run_book(script: Str) -> CommandResult {
   write_file("book.fold", script)
   run_command("book.fold")
 }
 
-fn run_sheet(number: Str, script: Str) -> CommandResult {
+pub fn run_sheet(number: Str, script: Str) -> CommandResult {
   write_file("book.fold", script)
   run_command("--sheet {number} book.fold")
 }
@@ -40,84 +42,6 @@ test "a script comes from a file or from standard input" with scenarios {
     expect run_command("folio.fold") == CommandResult { stdout: folio_layout }
     expect run_command("", input: commented_folio) == CommandResult { stdout: folio_layout }
     expect run_command("-", input: commented_folio) == CommandResult { stdout: folio_layout }
-  })
-}
-
-test "a byte-order mark, CR LF and a comment in Latin-1 are accepted" with scenarios {
-  with_tool(() => {
-    write_file("odd.fold", concat([
-      "\u{feff}",
-      commented_folio.replace("\n", "\r\n"),
-      "# caf",
-      [0xe9],
-    ]))
-    expect run_command("odd.fold") == CommandResult { stdout: folio_layout }
-  })
-}
-
-test "a comment that ends with CR doesn't hide the sheet after it" with scenarios {
-  with_tool(() => {
-    insert = "# The insert\n{commented_folio}".replace("\n", "\r")
-    run = run_command("", input: "{commented_folio}{insert}")
-    expect run.exit_code == 0
-    expect run.stdout.contains("Sheet 2: 2 x 1 leaves, pages 5-8")
-  })
-}
-
-test "two scripts that each have a byte-order mark can be joined" with scenarios {
-  with_tool(() => {
-    expect run_command("", input: "\u{feff}{commented_folio}".repeat(2))
-      == CommandResult { stdout: run_command("", input: commented_folio.repeat(2)).stdout }
-  })
-}
-
-table Ending | text: Str {
-  lf         | "\n"
-  cr_lf      | "\r\n"
-  cr         | "\r"
-}
-
-// How one line of a script is saved. Any line could be the first of a file that was joined on.
-data LineStyle { has_byte_order_mark: Bool, has_comment: Bool, ending: Ending }
-
-// The last style is used for the rest of the lines.
-type LineStyles = List<LineStyle> where it.size > 0
-
-fn restyle(script: Str, styles: LineStyles) -> Text {
-  var text = ""
-  for index, line in script.lines() {
-    style = styles[min(index, styles.size - 1)]
-    if style.has_byte_order_mark { text.add("\u{feff}") }
-    text.add("{line}{if style.has_comment { "# a note" } else { " " }}{style.ending.text}")
-  }
-
-  text
-}
-
-test "a script means the same however its lines are saved" (styles: LineStyles) with scenarios {
-  with_tool(() => {
-    book = "{commented_folio}\n# The insert\n{commented_folio}"
-    layouts = run_command("", input: book).stdout
-    expect layouts.contains("Sheet 2: 2 x 1 leaves, pages 5-8")
-    expect run_command("", input: restyle(book, styles)) == CommandResult { stdout: layouts }
-
-    refused = run_command("", input: restyle("{book}sheet 1 x 1\nspine left", styles))
-    expect refused.exit_code == 1
-    expect refused.stderr.starts_with("<stdin>:10: error: the bundle has no fold at its left edge")
-  })
-}
-
-test "a no-break space is pointed out" with scenarios {
-  with_tool(() => {
-    stderr = """
-      <stdin>:2: error: write a fold as in `fold left over right` or `fold top 1 under bottom`
-          2 | fold left\u{a0}over right
-        Character 10 of this line is U+00A0, and only a comment can have anything but ASCII.
-      impose: the layout is withheld
-
-      """
-    expect run_command("", input: "sheet 2 x 1\nfold left\u{a0}over right\nspine left\n")
-      == CommandResult { exit_code: 1, stderr }
   })
 }
 
@@ -469,19 +393,6 @@ test "a sheet opens though two folds make the creases at its spine" with scenari
   })
 }
 
-test "the first sheet has nothing to go inside" with scenarios {
-  with_tool(() => {
-    script = "# There is nothing to tuck this into.\n{tucked(folio)}\n"
-    stderr = """
-      book.fold:2: error: the first sheet can't be `inside`, since there's none before it to go into
-          2 | sheet 2 x 1 inside
-      impose: the layout is withheld
-
-      """
-    expect run_book(script) == CommandResult { exit_code: 1, stderr }
-  })
-}
-
 test "a roll fold that closes the center is flagged, with the use that led to it" with scenarios {
   with_tool(() => {
     script = """
@@ -817,19 +728,6 @@ test "a sheet is drawn after an even one that isn't folded, and before an odd on
   })
 }
 
-test "a comment with a line separator doesn't hide the sheet after it" with scenarios {
-  with_tool(() => {
-    hidden = "# next\n{folio}".replace("\n", "\u{2028}")
-    script = "{folio}\n{hidden}\n"
-    run = run_book(script)
-    expect run.exit_code == 1 and run.stdout == ""
-    expect run.stderr.starts_with(
-      "book.fold:4: error: this comment has U+2028, which some editors show as a new line\n"
-    )
-    for number in ["1", "2"] { expect run_sheet(number, script) == run }
-  })
-}
-
 test "a spine is suggested only if the sheet opens there, or doesn't have to" with scenarios {
   with_tool(() => {
     steps = "fold top under bottom\nfold left under right\nspine right\n"
@@ -855,19 +753,5 @@ test "no spine is suggested for a roll fold that holds another sheet" with scena
     expect run.stderr.contains(
       "With these folds, no spine would hold every leaf and let the sheet open at its center."
     )
-  })
-}
-
-test "a mistyped `inside` is named, and the number isn't blamed" with scenarios {
-  with_tool(() => {
-    script = "{folio}\nsheet 2 x 1 Inside\nfold left under right\nspine left\n"
-    stderr = """
-      book.fold:4: error: expected `inside` or the end of the line, but found `Inside`
-          4 | sheet 2 x 1 Inside
-      impose: the layout is withheld
-
-      """
-    expect run_book(script) == CommandResult { exit_code: 1, stderr }
-    expect run_sheet("1", script) == CommandResult { exit_code: 1, stderr }
   })
 }
