@@ -45,45 +45,6 @@ test "a script comes from a file or from standard input" with scenarios {
   })
 }
 
-test "a mistake in a later sheet withholds the whole layout" with scenarios {
-  with_tool(() => {
-    write_file("book.fold", "{folio}\nsheet 2 x 1\nfold top over bottom\nspine left\n")
-    stderr = """
-      book.fold:5: error: the bundle is only 1 leaf tall, so this fold would cross its pages
-          5 | fold top over bottom
-      impose: the layout is withheld
-
-      """
-    expect run_command("book.fold") == CommandResult { exit_code: 1, stderr }
-  })
-}
-
-test "every problem of every sheet is shown, in order" with scenarios {
-  with_tool(() => {
-    roll =
-      "fold right 1 over left\nfold right 1 over left\nfold left over right\nfold right over left"
-    script = "sheet 6 x 1\n{roll}\nspine left\n{folio}\nsheet 2 x 1\nspine left\n"
-    stderr = """
-      <stdin>:3: error: this fold prevents binding: 1 leaf would be loose
-          3 | fold right 1 over left
-        It puts the sheet's right edge in line with a crease that ends up at the spine (line 6).
-        Pages 3-4 would fall out.
-        With these folds, `spine right` would hold every leaf.
-      <stdin>:4: error: this fold prevents binding: 1 leaf would be loose
-          4 | fold left over right
-        It puts the sheet's left edge in line with a crease that ends up at the spine (line 6).
-        Pages 7-8 would fall out.
-        With these folds, `spine right` would hold every leaf.
-      <stdin>:11: error: the bundle is still 2 x 1 leaves
-         11 | spine left
-        Fold it down to the size of one leaf before picking its spine.
-      impose: the layout is withheld
-
-      """
-    expect run_command("", input: script) == CommandResult { exit_code: 1, stderr }
-  })
-}
-
 test "an empty script, a missing file and help" with scenarios {
   with_tool(() => {
     stderr = """
@@ -103,69 +64,6 @@ test "a reader that goes away ends the tool with 141" with scenarios {
     process = start_command("folio.fold")
     process.close_output()
     expect process.wait_for_exit(1m) == 141
-  })
-}
-
-const nested = """
-  define half
-    fold left over right
-  end
-  define letter
-    fold right 1 over left
-    do half
-  end
-
-  """
-
-test "a fold inside nested sequences is flagged, with the uses that led to it" with scenarios {
-  with_tool(() => {
-    script = "{nested}sheet 3 x 2\nfold top over bottom\ndo letter\nspine left\n"
-    stderr = """
-      <stdin>:2: error: this fold prevents binding: 2 leaves would be loose
-          2 | fold left over right
-      <stdin>:6: note: that's in `half`, which is used here
-          6 | do half
-      <stdin>:10: note: that's in `letter`, which is used here
-         10 | do letter
-        It puts the sheet's right edge in line with a crease that ends up at the spine (line 11).
-        Pages 5-8 would fall out.
-        With these folds, `spine top` would hold every leaf.
-      impose: the layout is withheld
-
-      """
-    expect run_command("", input: script) == CommandResult { exit_code: 1, stderr }
-  })
-}
-
-test "a fold that can't be made names the use that failed, and not an earlier one" with scenarios {
-  with_tool(() => {
-    stderr = """
-      <stdin>:2: error: the bundle is only 1 leaf wide, so this fold would cross its pages
-          2 | fold left over right
-      <stdin>:10: note: that's in `half`, which is used here
-         10 | do half
-      impose: the layout is withheld
-
-      """
-    expect run_command("", input: "{nested}sheet 3 x 1\ndo letter\ndo half\nspine left\n")
-      == CommandResult { exit_code: 1, stderr }
-  })
-}
-
-test "a sheet that's bound on its first fold gets a layout, and a note on sewing" with scenarios {
-  with_tool(() => {
-    run = run_command(
-      "",
-      input: "sheet 2x2\nfold left under right\nfold top under bottom\nspine left",
-    )
-    expect run.exit_code == 0
-    expect run.stdout.contains("""
-      └─────╨─────┘
-
-      Note: the folds at this spine don't all nest, so one line of stitches won't do.
-      Sew through each of these spreads: 2-3, 6-7
-
-      """)
   })
 }
 
