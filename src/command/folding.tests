@@ -1,7 +1,7 @@
 // What the command says of sheets that are each a section by themselves.
 import server/scenarios { CommandResult, run_command, write_file }
-import ../main { with_tool }
-import ../samples { folio }
+import ../main { run_book, with_tool }
+import ../samples { define_quarto, folio }
 
 // Layouts
 
@@ -22,7 +22,102 @@ test "a sheet that's bound on its first fold gets a layout, and a note on sewing
   })
 }
 
+test "a flap may be longer than what it lands on" with scenarios {
+  with_tool(() => {
+    script = """
+      # The first flap is longer than what it lands on.
+      sheet 4 x 1
+      fold right 3 over left
+      fold left 1 over right
+      fold left over right
+      spine right
+
+      """
+    stdout = """
+      Sheet 1: 4 x 1 leaves, pages 1-8
+
+      Front
+      ┌─────╥─────┬─────╥─────┐
+      │ 2 ↑ ║ 3 ↑ │ 8 ↑ ║ 5 ↑ │
+      └─────╨─────┴─────╨─────┘
+
+      Back (turn the sheet over from left to right)
+      ┌─────╥─────┬─────╥─────┐
+      │ 6 ↑ ║ 7 ↑ │ 4 ↑ ║ 1 ↑ │
+      └─────╨─────┴─────╨─────┘
+
+      Note: the folds at this spine don't all nest, so one line of stitches won't do.
+      Sew through each of these spreads: 2-3, 6-7
+
+      Each arrow points to the top of its page. Double lines are the folds at the spine.
+
+      """
+    expect run_book(script) == CommandResult { stdout }
+  })
+}
+
+test "the spine or the head may be at the bottom" with scenarios {
+  with_tool(() => {
+    script = """
+      sheet 1 x 2
+      fold bottom under top
+      spine bottom
+      sheet 2 x 1
+      fold left under right
+      spine left head bottom
+
+      """
+    stdout = """
+      Sheet 1: 1 x 2 leaves, pages 1-4
+
+      Front
+      ┌─────┐
+      │ 1 ← │
+      ╞═════╡
+      │ 4 ← │
+      └─────┘
+
+      Back (turn the sheet over from left to right)
+      ┌─────┐
+      │ 2 → │
+      ╞═════╡
+      │ 3 → │
+      └─────┘
+
+      Sheet 2: 2 x 1 leaves, pages 5-8
+
+      Front
+      ┌─────╥─────┐
+      │ 5 ↓ ║ 8 ↓ │
+      └─────╨─────┘
+
+      Back (turn the sheet over from left to right)
+      ┌─────╥─────┐
+      │ 7 ↓ ║ 6 ↓ │
+      └─────╨─────┘
+
+      Each arrow points to the top of its page. Double lines are the folds at the spine.
+
+      """
+    expect run_book(script) == CommandResult { stdout }
+  })
+}
+
 // Refusals
+
+test "a bundle of odd width can't be folded in half" with scenarios {
+  with_tool(() => {
+    script = "sheet 6 x 1\nfold left over right\nfold right under left\nspine left\n"
+    stderr = """
+      book.fold:3: error: the bundle is 3 leaves wide, so folding it in half would cross its pages
+          3 | fold right under left
+        Say how many leaves to lift, as in `fold right 1 under left`.
+      impose: the layout is withheld
+
+      """
+    expect run_book(script) == CommandResult { exit_code: 1, stderr }
+  })
+}
 
 test "a mistake in a later sheet withholds the whole layout" with scenarios {
   with_tool(() => {
@@ -64,6 +159,71 @@ test "every problem of every sheet is shown, in order" with scenarios {
 }
 
 // Named sequences
+
+test "a sequence that's defined within a sheet serves the next one too" with scenarios {
+  with_tool(() => {
+    script = """
+      {define_quarto}
+      sheet 4 x 4
+      define octavo
+        fold left under right
+        do quarto
+      end
+      fold top under bottom
+      do octavo
+      spine left
+      sheet 4 x 2
+      do octavo
+      spine left
+
+      """
+    stdout = """
+      Sheet 1: 4 x 4 leaves, pages 1-32
+
+      Front
+      ┌──────╥──────┬──────╥──────┐
+      │  5 ↓ ║ 28 ↓ │ 29 ↓ ║  4 ↓ │
+      ├──────╫──────┼──────╫──────┤
+      │ 12 ↑ ║ 21 ↑ │ 20 ↑ ║ 13 ↑ │
+      ├──────╫──────┼──────╫──────┤
+      │  9 ↓ ║ 24 ↓ │ 17 ↓ ║ 16 ↓ │
+      ├──────╫──────┼──────╫──────┤
+      │  8 ↑ ║ 25 ↑ │ 32 ↑ ║  1 ↑ │
+      └──────╨──────┴──────╨──────┘
+
+      Back (turn the sheet over from left to right)
+      ┌──────╥──────┬──────╥──────┐
+      │  3 ↓ ║ 30 ↓ │ 27 ↓ ║  6 ↓ │
+      ├──────╫──────┼──────╫──────┤
+      │ 14 ↑ ║ 19 ↑ │ 22 ↑ ║ 11 ↑ │
+      ├──────╫──────┼──────╫──────┤
+      │ 15 ↓ ║ 18 ↓ │ 23 ↓ ║ 10 ↓ │
+      ├──────╫──────┼──────╫──────┤
+      │  2 ↑ ║ 31 ↑ │ 26 ↑ ║  7 ↑ │
+      └──────╨──────┴──────╨──────┘
+
+      Sheet 2: 4 x 2 leaves, pages 33-48
+
+      Front
+      ┌──────╥──────┬──────╥──────┐
+      │ 37 ↓ ║ 44 ↓ │ 41 ↓ ║ 40 ↓ │
+      ├──────╫──────┼──────╫──────┤
+      │ 36 ↑ ║ 45 ↑ │ 48 ↑ ║ 33 ↑ │
+      └──────╨──────┴──────╨──────┘
+
+      Back (turn the sheet over from left to right)
+      ┌──────╥──────┬──────╥──────┐
+      │ 39 ↓ ║ 42 ↓ │ 43 ↓ ║ 38 ↓ │
+      ├──────╫──────┼──────╫──────┤
+      │ 34 ↑ ║ 47 ↑ │ 46 ↑ ║ 35 ↑ │
+      └──────╨──────┴──────╨──────┘
+
+      Each arrow points to the top of its page. Double lines are the folds at the spine.
+
+      """
+    expect run_book(script) == CommandResult { stdout }
+  })
+}
 
 const nested = """
   define half

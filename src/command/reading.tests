@@ -1,7 +1,7 @@
 // How the command reads a script's text.
 import server/scenarios { CommandResult, run_command, write_file }
 import ../main { commented_folio, folio_layout, run_book, run_sheet, with_tool }
-import ../samples { folio, tucked }
+import ../samples { define_quarto, folio, quarto, tucked }
 
 // Line endings and byte-order marks
 
@@ -23,13 +23,6 @@ test "a comment that ends with CR doesn't hide the sheet after it" with scenario
     run = run_command("", input: "{commented_folio}{insert}")
     expect run.exit_code == 0
     expect run.stdout.contains("Sheet 2: 2 x 1 leaves, pages 5-8")
-  })
-}
-
-test "two scripts that each have a byte-order mark can be joined" with scenarios {
-  with_tool(() => {
-    expect run_command("", input: "\u{feff}{commented_folio}".repeat(2))
-      == CommandResult { stdout: run_command("", input: commented_folio.repeat(2)).stdout }
   })
 }
 
@@ -66,6 +59,64 @@ test "a script means the same however its lines are saved" (styles: LineStyles) 
     refused = run_command("", input: restyle("{book}sheet 1 x 1\nspine left", styles))
     expect refused.exit_code == 1
     expect refused.stderr.starts_with("<stdin>:10: error: the bundle has no fold at its left edge")
+  })
+}
+
+// Joined scripts
+
+test "two scripts that each have a byte-order mark can be joined" with scenarios {
+  with_tool(() => {
+    expect run_command("", input: "\u{feff}{commented_folio}".repeat(2))
+      == CommandResult { stdout: run_command("", input: commented_folio.repeat(2)).stdout }
+  })
+}
+
+test "joined scripts may end their lines differently" with scenarios {
+  with_tool(() => {
+    first = "\u{feff}{folio}\n".replace("\n", "\r\n")
+    second = "\u{feff}# The insert\n{folio}\n".replace("\n", "\r")
+    stdout = """
+      Sheet 1: 2 x 1 leaves, pages 1-4
+
+      Front
+      ┌─────╥─────┐
+      │ 4 ↑ ║ 1 ↑ │
+      └─────╨─────┘
+
+      Back (turn the sheet over from left to right)
+      ┌─────╥─────┐
+      │ 2 ↑ ║ 3 ↑ │
+      └─────╨─────┘
+
+      Sheet 2: 2 x 1 leaves, pages 5-8
+
+      Front
+      ┌─────╥─────┐
+      │ 8 ↑ ║ 5 ↑ │
+      └─────╨─────┘
+
+      Back (turn the sheet over from left to right)
+      ┌─────╥─────┐
+      │ 6 ↑ ║ 7 ↑ │
+      └─────╨─────┘
+
+      Each arrow points to the top of its page. Double lines are the folds at the spine.
+
+      """
+    expect run_command("-", input: first + second) == CommandResult { stdout }
+  })
+}
+
+test "joined scripts can't define the same name" with scenarios {
+  with_tool(() => {
+    script = "{define_quarto}\n{quarto}\n".repeat(2)
+    stderr = """
+      book.fold:8: error: `quarto` was already defined on line 1
+          8 | define quarto
+      impose: the layout is withheld
+
+      """
+    expect run_book(script) == CommandResult { exit_code: 1, stderr }
   })
 }
 
@@ -111,6 +162,19 @@ test "a mistyped `inside` is named, and the number isn't blamed" with scenarios 
       """
     expect run_book(script) == CommandResult { exit_code: 1, stderr }
     expect run_sheet("1", script) == CommandResult { exit_code: 1, stderr }
+  })
+}
+
+test "a fold with a stray word is read as one with a count" with scenarios {
+  with_tool(() => {
+    script = "sheet 2 x 1\nfold left over right now\nspine left\n"
+    stderr = """
+      book.fold:2: error: expected a number of leaves, but found `over`
+          2 | fold left over right now
+      impose: the layout is withheld
+
+      """
+    expect run_book(script) == CommandResult { exit_code: 1, stderr }
   })
 }
 

@@ -154,6 +154,20 @@ test "a good sheet is refused if its section can't be sewn" with scenarios {
   })
 }
 
+test "a good sheet is refused if the one inside it isn't folded" with scenarios {
+  with_tool(() => {
+    script = "{folio}\nsheet 2 x 1 inside\nspine left\n"
+    stderr = """
+      book.fold:5: error: the bundle is still 2 x 1 leaves
+          5 | spine left
+        Fold it down to the size of one leaf before picking its spine.
+      impose: the layout is withheld
+
+      """
+    expect run_sheet("1", script) == CommandResult { exit_code: 1, stderr }
+  })
+}
+
 test "a mistake in a later sheet's line still refuses the script" with scenarios {
   with_tool(() => {
     script = """
