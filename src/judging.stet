@@ -7,7 +7,7 @@ import ./layout {
 }
 import ./loose { explain_loose_leaves, lists_every_loose_page, lists_only_its_own_pages }
 import ./opening { flags_first_bad_crease, opening_problem, opens_at_center }
-import ./problem { Problem, Refusal }
+import ./problem { Problem, Refusal, suggests }
 import ./script { Sequence, SheetPlan, can_run }
 import ./stack { stack_after }
 
@@ -60,8 +60,9 @@ pub spec fn covers_sheet(problems: [Problem], sequences: [Sequence], plan: Sheet
 
 // Whether the problem suggests just the spines with which the sheet could be bound, by either head.
 spec fn suggests_what_works(problem: Problem, sequences: [Sequence], plan: SheetPlan) -> Bool {
+  advice = problem.spine_advice else return false
   every binding: Binding {
-    problem.good_spines.has(binding.spine) == can_be_bound(sequences, SheetPlan { ..plan, binding })
+    suggests(advice, binding.spine) == can_be_bound(sequences, SheetPlan { ..plan, binding })
   }
 }
 

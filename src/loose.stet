@@ -7,7 +7,7 @@ import ./geometry { Edge, Fold, can_fold, one_leaf }
 import ./layout { leaf_in_book, leaf_index }
 import ./opening { can_open, opens_at_center }
 import ./paging { Paging, book_page, end_of, leaf_with }
-import ./problem { PageRange, Problem, includes }
+import ./problem { PageRange, Problem, SpineAdvice, includes, suggests }
 import ./script { Sequence, SheetPlan, can_run }
 import ./walk { locate_fold, written_out }
 
@@ -111,18 +111,27 @@ spec fn is_good_binding(stack: [Leaf], paging: Paging, binding: Binding) -> Bool
     and (not paging.shares_section() or opens_at_center(stack, binding))
 }
 
-spec fn are_good_spines(spines: [Edge], stack: [Leaf], paging: Paging) -> Bool {
+spec fn suggests_good_spines(advice: SpineAdvice, stack: [Leaf], paging: Paging) -> Bool {
   every binding: Binding {
-    spines.has(binding.spine) == is_good_binding(stack, paging, binding)
+    suggests(advice, binding.spine) == is_good_binding(stack, paging, binding)
   }
 }
 
-// The spines that would leave this folded sheet with no problem.
-fn find_good_spines(bundle: Bundle, paging: Paging) -> List<Edge> {
+// The spines that would leave this folded sheet with no problem, or else why there are none.
+fn advise_on_spines(bundle: Bundle, paging: Paging) -> SpineAdvice {
   require bundle.extent == one_leaf
-  claim are_good_spines(result, bundle.leaves, paging)
+  claim suggests_good_spines(result, bundle.leaves, paging)
 
-  Edge.all.filter(spine => is_good_spine(bundle, paging, spine))
+  spines = Edge.all.filter(spine => is_good_spine(bundle, paging, spine))
+  if not spines.is_empty() { return :use_any_of(spines) }
+
+  // A spine holds leaves in pairs, so none can hold an odd number of them.
+  if paging.leaf_count % 2 == 1 { return :none_holds }
+
+  // If a sheet has an even number of columns, its left and right edges end up on the same side of
+  // the bundle, and the other side is all folds. The same goes for rows. So some spine holds every
+  // leaf, and was passed over only because the sheet doesn't open there.
+  :none_opens
 }
 
 fn is_good_spine(bundle: Bundle, paging: Paging, spine: Edge) -> Bool {
@@ -133,17 +142,6 @@ fn is_good_spine(bundle: Bundle, paging: Paging, spine: Edge) -> Bool {
 
   signature = bind(bundle, Binding.along(spine)) else return false
   not paging.shares_section() or can_open(signature)
-}
-
-// If a sheet has an even number of columns, its left and right edges end up on the same side of the
-// bundle, and the other side is all folds. The same goes for rows. So some spine always holds,
-// unless the number of leaves is odd.
-fn why_no_spine_is_good(leaf_count: Int) -> Text {
-  if leaf_count % 2 == 1 {
-    "A spine holds leaves in pairs, so no folding can bind a sheet with an odd number of them."
-  } else {
-    "With these folds, no spine would hold every leaf and let the sheet open at its center."
-  }
 }
 
 // The places in the book of the leaves that have this edge of the sheet at the spine.
@@ -224,28 +222,21 @@ fn explain(
   plan: SheetPlan,
   culprit: Size?,
   stranded: Stranded,
-  good_spines: [Edge],
+  spine_advice: SpineAdvice,
 ) -> Problem {
   proved require can_run(sequences, plan.steps)
   claim flags_step(result, sequences, plan, culprit else written_out(sequences, plan.steps).size)
   claim are_pages_of(result.loose_pages, plan.paging, stranded.leaf_indexes)
-  claim result.good_spines == good_spines
+  claim result.spine_advice == spine_advice
 
   leaves = stranded.leaf_indexes.size.with_noun("leaf", "leaves")
   loose_pages = page_ranges(plan.paging, stranded.leaf_indexes)
-  advice: Text? = if good_spines.is_empty() {
-    why_no_spine_is_good(plan.paging.leaf_count)
-  } else {
-    none
-  }
-
   spine = plan.binding.spine.name
   index = culprit else return Problem {
     line: plan.spine_line,
     message: "the bundle has no fold at its {spine} edge, so {leaves} would be loose",
     loose_pages,
-    good_spines,
-    advice,
+    spine_advice,
   }
 
   edges = stranded.cut_edges.map(edge => edge.name).join(" and ")
@@ -258,8 +249,7 @@ fn explain(
     message: "this fold prevents binding: {leaves} would be loose",
     cause,
     loose_pages,
-    good_spines,
-    advice,
+    spine_advice,
   }
 }
 
@@ -280,14 +270,15 @@ pub fn explain_loose_leaves(
   }
 
   claim every problem in result {
-    are_good_spines(problem.good_spines, bundle.leaves, plan.paging)
+    problem.spine_advice is some(advice)
+      and suggests_good_spines(advice, bundle.leaves, plan.paging)
   }
 
   claim result.is_empty() == holds_every_leaf(bundle.leaves, plan.binding.spine)
 
   spec stack = bundle.leaves
   groups = find_stranded(plan, folds, bundle)
-  good_spines = find_good_spines(bundle, plan.paging)
+  spine_advice = advise_on_spines(bundle, plan.paging)
   var problems = List<Problem>()
   for done, (culprit, stranded) in groups {
     invariant problems.size == done
@@ -296,7 +287,7 @@ pub fn explain_loose_leaves(
         and are_pages_of(problems[i].loose_pages, plan.paging, groups[i].1.leaf_indexes)
     }
 
-    problems.push(explain(sequences, plan, culprit, stranded, good_spines))
+    problems.push(explain(sequences, plan, culprit, stranded, spine_advice))
   }
 
   prove every i in 0..groups.size {

@@ -24,16 +24,39 @@ fn JoinedLeaves.explain(self) -> Text {
   }
 }
 
+// What another spine could do for a sheet that would lose leaves.
+pub type SpineAdvice =
+  | use_any_of(List<Edge>)  // Each of these would leave the sheet with no problem.
+  | none_holds  // The sheet has an odd number of leaves.
+  | none_opens  // The sheet has to open, and doesn't at any spine that holds its leaves.
+
+pub spec fn suggests(advice: SpineAdvice, spine: Edge) -> Bool {
+  advice is :use_any_of(spines) and spines.has(spine)
+}
+
+fn SpineAdvice.explain(self) -> Text {
+  match self {
+    :use_any_of(spines) => {
+      steps = spines.map(spine => "`spine {spine.name}`")
+      "With these folds, {steps.join(" or ")} would hold every leaf."
+    }
+    :none_holds =>
+      "A spine holds leaves in pairs, so no folding can bind a sheet with an odd number of them."
+    :none_opens =>
+      "With these folds, no spine would hold every leaf and let the sheet open at its center."
+  }
+}
+
 // Lines are counted from 1. If `line` is in a sequence, `uses` says how the sheet got there,
-// innermost first. The `cause` and the `advice` are sentences. Any of the `good_spines` would mend
-// a sheet that has `loose_pages`.
+// innermost first. The `cause` and the `advice` are sentences. A problem with `loose_pages` has
+// `spine_advice` too.
 pub data Problem {
   line: Int,
   uses: List<Use> = [],
   message: Text,
   cause: Text? = none,
   loose_pages: List<PageRange> = [],
-  good_spines: List<Edge> = [],
+  spine_advice: SpineAdvice? = none,
   joined_leaves: JoinedLeaves? = none,
   advice: Text? = none,
 }
@@ -47,11 +70,7 @@ pub fn Problem.notes(self) -> List<Text> {
     notes.push("Pages {ranges.join(", ")} would fall out.")
   }
 
-  if not @good_spines.is_empty() {
-    spines = @good_spines.map(spine => "`spine {spine.name}`")
-    notes.push("With these folds, {spines.join(" or ")} would hold every leaf.")
-  }
-
+  if @spine_advice is some(advice) { notes.push(advice.explain()) }
   if @joined_leaves is some(joined) { notes.push(joined.explain()) }
   if @advice is some(advice) { notes.push(advice) }
   notes
