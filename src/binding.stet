@@ -73,12 +73,24 @@ pub fn bind(bundle: Bundle, binding: Binding) -> Signature? {
   Signature { bundle, binding }
 }
 
-// The index of the first fold that lines up `cut_edge` of the sheet with a crease. Later folds move
-// the two together, so from then on that crease can't be the spine without leaving leaves loose.
-pub fn fold_that_strands(sheet: Extent, folds: [Fold], cut_edge: Edge) -> Size? {
+// The step that's responsible for a loose leaf: a fold, by its index, or else the choice of spine.
+pub type Culprit = fold(Size) | spine
+
+// A sheet's steps are counted from 0: first its folds, and then its spine.
+pub fn Culprit.step(self, fold_count: Int) -> Int {
+  match self {
+    :fold(index) => index
+    :spine => fold_count
+  }
+}
+
+// Blames the first fold that lines up `cut_edge` of the sheet with a crease. Later folds move the
+// two together, so from then on that crease can't be the spine without leaving leaves loose. If no
+// fold does, a spine along that edge has no crease at all, and is itself to blame.
+pub fn find_culprit(sheet: Extent, folds: [Fold], cut_edge: Edge) -> Culprit {
   proved require can_fold(sheet, folds)
-  claim if result is some(index) { index < folds.size }
-  claim (result else folds.size) == responsible_step(sheet, folds, cut_edge)
+  claim if result is :fold(index) { index < folds.size }
+  claim result.step(folds.size) == responsible_step(sheet, folds, cut_edge)
 
   var extent = sheet, edge_line = sheet.line_at(cut_edge), creases = List<Int>()
   for index, fold in folds {
@@ -99,7 +111,7 @@ pub fn fold_that_strands(sheet: Extent, folds: [Fold], cut_edge: Edge) -> Size? 
       edge_line = extent.line_after(fold, edge_line)
       proof parallel_fold_adds_a_crease(sheet, folds[..index], fold, before, creases)
       prove creases.has(edge_line) == is_stranded(sheet, folds[..index + 1], cut_edge)
-      if creases.has(edge_line) { return index }
+      if creases.has(edge_line) { return :fold(index) }
     } else {
       proof crossing_fold_keeps_creases(sheet, folds[..index], fold, cut_edge.axis, creases)
     }
@@ -107,5 +119,5 @@ pub fn fold_that_strands(sheet: Extent, folds: [Fold], cut_edge: Edge) -> Size? 
     extent = extent.after(fold)
   }
 
-  none
+  :spine
 }

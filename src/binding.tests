@@ -1,15 +1,15 @@
 fn over(edge: Edge, flap: Int) -> Fold { Fold { edge, way: :over, flap } }
 
-// Folds a strip of one row. Returns the column of each loose leaf, with the fold responsible.
-fn loose_columns(columns: Int, folds: [Fold], spine: Edge) -> List<(Int, Int?)> {
+// Folds a strip of one row. Returns the column of each loose leaf, with the step responsible.
+fn loose_columns(columns: Int, folds: [Fold], spine: Edge) -> List<(Int, Culprit)> {
   sheet = Extent { columns, rows: 1 }
   var folded = Bundle.flat(sheet)
   for fold in folds { folded = folded.folded(fold) }
 
-  var loose = List<(Int, Int?)>()
+  var loose = List<(Int, Culprit)>()
   for leaf in folded.leaves {
     edge = cut_edge_at_spine(folded, spine, leaf) else continue
-    loose.push((leaf.panel.column, fold_that_strands(sheet, folds, edge)))
+    loose.push((leaf.panel.column, find_culprit(sheet, folds, edge)))
   }
 
   head: Edge = if spine.axis == :across { :top } else { :left }
@@ -20,23 +20,23 @@ fn loose_columns(columns: Int, folds: [Fold], spine: Edge) -> List<(Int, Int?)> 
 test "a folio binds on its fold, and no fold is to blame for another edge" {
   expect loose_columns(2, [over(:left, 1)], :left) == []
   expect loose_columns(2, [over(:left, 1)], each(Edge.right, :top, :bottom))
-    == [(0, none), (1, none)]
+    == [(0, :spine), (1, :spine)]
 }
 
 test "a letter fold leaves a leaf loose on either side" {
   folds = [over(:right, 1), over(:left, 1)]
-  expect loose_columns(3, folds, :left) == [(2, 1)]
-  expect loose_columns(3, folds, :right) == [(0, 1)]
+  expect loose_columns(3, folds, :left) == [(2, :fold(1))]
+  expect loose_columns(3, folds, :right) == [(0, :fold(1))]
 }
 
 test "closing a gate fold strands both gates" {
   folds = [over(:left, 1), over(:right, 1), over(:left, 1)]
-  expect loose_columns(4, folds, :left) == [(0, 2), (3, 2)]
+  expect loose_columns(4, folds, :left) == [(0, :fold(2)), (3, :fold(2))]
   expect loose_columns(4, folds, :right) == []
 }
 
 test "the fold responsible needn't be the last" {
   folds = [over(:right, 1), over(:right, 1), over(:left, 2), over(:right, 1)]
-  expect loose_columns(6, folds, :left) == [(0, 2), (5, 1)]
+  expect loose_columns(6, folds, :left) == [(0, :fold(2)), (5, :fold(1))]
   expect loose_columns(6, folds, :right) == []
 }

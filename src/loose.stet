@@ -1,5 +1,7 @@
 // Explains why a bundle can't be bound: the step responsible, and the pages that would fall out.
-import ./binding { Binding, bind, cut_edge_at_spine, fold_that_strands, holds_every_leaf, is_held }
+import ./binding {
+  Binding, Culprit, bind, cut_edge_at_spine, find_culprit, holds_every_leaf, is_held,
+}
 import ./bundle { Bundle, Leaf }
 import ./creases { responsible_step }
 import ./folding { flags_step }
@@ -171,68 +173,71 @@ fn leaves_ending_at(bundle: Bundle, binding: Binding, edge: Edge) -> List<Int> {
 }
 
 // The loose leaves that one step is responsible for.
-data Stranded { cut_edges: List<Edge> = [], leaf_indexes: List<Int> = [] }
+data Stranded { culprit: Culprit, cut_edges: List<Edge>, leaf_indexes: List<Int> }
 
-spec fn is_sound(group: (Size?, Stranded), plan: SheetPlan, folds: [Fold], stack: [Leaf]) -> Bool {
-  (culprit, stranded) = group
-  (culprit else -1) < folds.size
-    and not stranded.leaf_indexes.is_empty()
-    and every index in stranded.leaf_indexes {
-      blame_for_leaf(plan, folds, stack, index) == (culprit else folds.size)
+// Whether the group has some leaves, and its culprit is a real step that's responsible for each.
+spec fn is_sound(group: Stranded, plan: SheetPlan, folds: [Fold], stack: [Leaf]) -> Bool {
+  (group.culprit is not :fold(fold_index) or fold_index < folds.size)
+    and not group.leaf_indexes.is_empty()
+    and every index in group.leaf_indexes {
+      blame_for_leaf(plan, folds, stack, index) == group.culprit.step(folds.size)
     }
 }
 
-// Groups the loose leaves by the index of the fold that's responsible. That's none for them all if
-// the spine has no crease.
-fn find_stranded(plan: SheetPlan, folds: [Fold], bundle: Bundle) -> List<(Size?, Stranded)> {
+// Groups the loose leaves by the step that's responsible, in the order of those steps.
+fn find_stranded(plan: SheetPlan, folds: [Fold], bundle: Bundle) -> List<Stranded> {
   require bundle.extent == one_leaf
   proved require can_fold(plan.sheet, folds)
   claim every group in result { is_sound(group, plan, folds, bundle.leaves) }
   claim every index in 0..bundle.leaves.size {
     if blame_for_leaf(plan, folds, bundle.leaves, index) is not none {
-      any group in result { group.1.leaf_indexes.has(index) }
+      any group in result { group.leaf_indexes.has(index) }
     }
   }
 
-  var groups = List<(Size?, Stranded)>()
+  var groups = List<Stranded>()
   for done, edge in Edge.all {
     invariant every index in 0..bundle.leaves.size {
       if cut_edge_of(bundle.leaves, plan.binding, index) is some(cut) and Int(cut) < done {
-        any group in groups { group.1.leaf_indexes.has(index) }
+        any group in groups { group.leaf_indexes.has(index) }
       }
     }
 
     leaf_indexes = leaves_ending_at(bundle, plan.binding, edge)
     if leaf_indexes.is_empty() { continue }
-    culprit = fold_that_strands(plan.sheet, folds, edge)
-    if edit groups.first_where(group => group.0 == culprit) is some(group) {
-      group.1.cut_edges.push(edge)
-      group.1.leaf_indexes.append(leaf_indexes)
+    culprit = find_culprit(plan.sheet, folds, edge)
+    if edit groups.first_where(group => group.culprit == culprit) is some(group) {
+      group.cut_edges.push(edge)
+      group.leaf_indexes.append(leaf_indexes)
     } else {
-      groups.push((culprit, Stranded { cut_edges: [edge], leaf_indexes }))
+      groups.push(Stranded { culprit, cut_edges: [edge], leaf_indexes })
     }
   }
 
-  groups.sorted_by(group => group.0 else 0)
+  groups.sorted_by(group => group.culprit.step(folds.size))
 }
 
-// `culprit` is the index of the fold that's responsible, or none for the spine.
 fn explain(
   sequences: [Sequence],
   plan: SheetPlan,
-  culprit: Size?,
   stranded: Stranded,
   spine_advice: SpineAdvice,
 ) -> Problem {
   proved require can_run(sequences, plan.steps)
-  claim flags_step(result, sequences, plan, culprit else written_out(sequences, plan.steps).size)
+  proved require written_out(sequences, plan.steps).size <= Int.max_value()
+  claim flags_step(
+    result,
+    sequences,
+    plan,
+    stranded.culprit.step(written_out(sequences, plan.steps).size),
+  )
   claim are_pages_of(result.loose_pages, plan.paging, stranded.leaf_indexes)
   claim result.spine_advice == spine_advice
 
   leaves = stranded.leaf_indexes.size.with_noun("leaf", "leaves")
   loose_pages = page_ranges(plan.paging, stranded.leaf_indexes)
   spine = plan.binding.spine.name
-  index = culprit else return Problem {
+  :fold(index) = stranded.culprit else return Problem {
     line: plan.spine_line,
     message: "the bundle has no fold at its {spine} edge, so {leaves} would be loose",
     loose_pages,
@@ -280,14 +285,14 @@ pub fn explain_loose_leaves(
   groups = find_stranded(plan, folds, bundle)
   spine_advice = advise_on_spines(bundle, plan.paging)
   var problems = List<Problem>()
-  for done, (culprit, stranded) in groups {
+  for done, stranded in groups {
     invariant problems.size == done
     invariant every i in 0..done {
-      flags_step(problems[i], sequences, plan, groups[i].0 else folds.size)
-        and are_pages_of(problems[i].loose_pages, plan.paging, groups[i].1.leaf_indexes)
+      flags_step(problems[i], sequences, plan, groups[i].culprit.step(folds.size))
+        and are_pages_of(problems[i].loose_pages, plan.paging, groups[i].leaf_indexes)
     }
 
-    problems.push(explain(sequences, plan, culprit, stranded, spine_advice))
+    problems.push(explain(sequences, plan, stranded, spine_advice))
   }
 
   prove every i in 0..groups.size {
@@ -303,7 +308,7 @@ pub fn explain_loose_leaves(
   }
 
   prove if not groups.is_empty() { not holds_every_leaf(stack, plan.binding.spine) } by {
-    prove blame_for_leaf(plan, folds, stack, groups[0].1.leaf_indexes[0]) is not none
+    prove blame_for_leaf(plan, folds, stack, groups[0].leaf_indexes[0]) is not none
   }
 
   problems
