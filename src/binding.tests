@@ -3,8 +3,7 @@ fn over(edge: Edge, flap: Int) -> Fold { Fold { edge, way: :over, flap } }
 // Folds a strip of one row. Returns the column of each loose leaf, with the step responsible.
 fn loose_columns(columns: Int, folds: [Fold], spine: Edge) -> List<(Int, Culprit)> {
   sheet = Extent { columns, rows: 1 }
-  var folded = Bundle.flat(sheet)
-  for fold in folds { folded = folded.folded(fold) }
+  folded = Bundle.after_folds(sheet, folds)
 
   var loose = List<(Int, Culprit)>()
   for leaf in folded.leaves {

@@ -1,13 +1,14 @@
 // Writes scripts of several sheets in the ways that a planner might, and checks each sheet on the
 // model of paper.
 import random
-import ./drawing { draw, draw_sheet }
+import ./drawing { draw }
 import ./evaluate { evaluate }
-import ./one_sheet { NoSuchSheet, evaluate_sheet }
+import ./one_sheet { show_sheet }
 import ./paper { Heading }
-import ./problem { Problem, Refusal }
+import ./problem { Problem }
 import ./press {
-  Job, check_layout, check_refusal, check_shut, every_folding, heads_for, random_job,
+  Job, check_layout, check_refusal, check_shut, every_folding, fold_line, heads_for, random_job,
+  trace_of,
 }
 
 // For each fold that a statement makes, `traces` has the lines inside sequences that lead to it,
@@ -71,9 +72,8 @@ fn Writer.spell_folds(edit self, job: Job) -> List<Text> {
   var folds = List<Text>(), width = job.columns, height = job.rows
   for move in job.moves {
     edit length = if move.edge.x != 0 { width } else { height }
-    count = if 2 * move.flap == length and @tosses_heads() { "" } else { " {move.flap}" }
-    way = if move.is_over { "over" } else { "under" }
-    folds.push("fold {move.edge.name}{count} {way} {move.edge.opposite}")
+    flap: Int? = if 2 * move.flap == length and @tosses_heads() { none } else { move.flap }
+    folds.push(fold_line(move.edge, move.is_over, flap))
     length = max(move.flap, length - move.flap)
   }
 
@@ -151,7 +151,7 @@ fn check_problems(sheets: [Sheet], problems: [Problem]) {
   pages = number_by_hand(sheets)
   var rest = problems
   for index, Sheet { job, spine, head, is_inside, steps, .. } in sheets {
-    traces = rest.map(problem => [problem.line] + problem.uses.map(use => use.line))
+    traces = rest.map(problem => trace_of(problem))
     count = traces.count(trace => steps.has(trace))
     expect Set.of(traces[..count]).size == count
     has_to_open = is_inside or holds_another(sheets, index)
@@ -305,18 +305,6 @@ test "every folding of a small sheet goes inside another like it, or is refused"
   expect accepted > 0
 }
 
-// What's shown for one sheet: its drawing, or else its problems.
-fn show_sheet(source: [Str], index: Int) -> (Text, List<Problem>) {
-  placed = evaluate_sheet(source, index + 1) catch e {
-    return match e {
-      Refusal(refusal) => ("", refusal.problems)
-      NoSuchSheet(_) => panic("the script has this sheet")
-    }
-  }
-
-  (draw_sheet(placed), [])
-}
-
 test "a sheet by itself is its part of the whole book's drawing" (sizes: Sizes, seed: u64) {
   set_time_limit(120s)
   may_tuck = each(false, true)
@@ -356,9 +344,8 @@ fn check_each_sheet(sizes: [(Int, Int)], seed: u64, promise: Promise) {
       .map(sheet => sheet.line)
     (drawn, problems) = show_sheet(source, index)
     expect problems.first_items(odd_lines.size).map(problem => problem.line) == odd_lines
-    expect problems[odd_lines.size..] == all_problems.filter(
-      problem => steps.has([problem.line] + problem.uses.map(use => use.line))
-    )
+    expect problems[odd_lines.size..]
+      == all_problems.filter(problem => steps.has(trace_of(problem)))
     if problems.is_empty() {
       expect drawn.starts_with("Sheet {index + 1}: ")
       _ = check_layout(job, spine, head, drawn.cut_text("\nSection: ").0, pages[index])

@@ -6,9 +6,7 @@ fn describe(bundle: Bundle) -> Text {
 }
 
 fn fold_all(columns: Int, rows: Int, folds: [Fold]) -> Bundle {
-  var bundle = Bundle.flat(Extent { columns, rows })
-  for fold in folds { bundle = bundle.folded(fold) }
-  bundle
+  Bundle.after_folds(Extent { columns, rows }, folds)
 }
 
 test "a second fold reverses the two layers that it moves, and turns them over" {

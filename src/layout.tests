@@ -12,8 +12,7 @@ fn lay_out(
   first_page: Int = 1,
   pages_inside: Size = 0,
 ) -> Layout {
-  var folded = Bundle.flat(sheet)
-  for fold in folds { folded = folded.folded(fold) }
+  folded = Bundle.after_folds(sheet, folds)
   signature = bind(folded, Binding { spine, head }) else panic("the test's folds bind")
   impose(signature, Paging { first_page, leaf_count: folded.leaves.size, pages_inside })
 }

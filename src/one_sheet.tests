@@ -1,16 +1,23 @@
+import ./drawing { draw_sheet }
 import ./evaluate { zigzag }
+
+// What's shown for one sheet: its drawing, or else its problems.
+pub fn show_sheet(source: [Str], index: Int) -> (Text, List<Problem>) {
+  placed = evaluate_sheet(source, index + 1) catch e {
+    return match e {
+      Refusal(refusal) => ("", refusal.problems)
+      NoSuchSheet(_) => panic("the script has this sheet")
+    }
+  }
+
+  (draw_sheet(placed), [])
+}
 
 // Takes a script with a semicolon between its lines, and returns the lines flagged for each sheet.
 fn flagged_by_sheet(script: Str) -> List<List<Int>> {
   List.filled_by(script.count("sheet"), index => {
-    _ = evaluate_sheet(script.split(';').list(), index + 1) catch e {
-      return match e {
-        Refusal(refusal) => refusal.problems.map(problem => problem.line)
-        NoSuchSheet(_) => panic("the script has this sheet")
-      }
-    }
-
-    []
+    (_, problems) = show_sheet(script.split(';').list(), index)
+    problems.map(problem => problem.line)
   })
 }
 

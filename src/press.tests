@@ -40,12 +40,15 @@ pub fn random_job(columns: Int, rows: Int, edit rng: random.Rng) -> Job {
   job
 }
 
+// With no `flap`, it's a fold in half.
+pub fn fold_line(edge: Heading, is_over: Bool, flap: Int? = none) -> Text {
+  count = if flap is some(leaves) { " {leaves}" } else { "" }
+  "fold {edge.name}{count} {if is_over { "over" } else { "under" }} {edge.opposite}"
+}
+
 // The fold with index i is on line i + 2.
 fn Job.script(self, spine: Heading, head: Heading) -> Text {
-  folds = @moves.map(move => {
-    "fold {move.edge.name} {move.flap} {if move.is_over { "over" } else { "under" }} {move.edge.opposite}\n"
-  })
-
+  folds = @moves.map(move => "{fold_line(move.edge, move.is_over, move.flap)}\n")
   "sheet {@columns} x {@rows}\n{folds.join("")}spine {spine.name} head {head.name}"
 }
 
@@ -187,8 +190,12 @@ fn pages_in(note: Str) -> List<Int> {
   })
 }
 
-// `steps` has the line of each fold and then of the spine, each followed by the uses that led to
-// it.
+// The line that's flagged, and then the lines of the uses that led to it.
+pub fn trace_of(problem: Problem) -> List<Int> {
+  [problem.line] + problem.uses.map(use => use.line)
+}
+
+// `steps` has the trace of each fold, and then of the spine.
 pub fn check_refusal(
   job: Job,
   spine: Heading,
@@ -213,9 +220,7 @@ pub fn check_refusal(
     loss =
       problem.notes().first_where(note => note.starts_with("Pages")) else panic("{problem.message}")
     lost = pages_in(loss)
-    for page in lost {
-      flagged.push((page, [problem.line] + problem.uses.map(use => use.line)))
-    }
+    for page in lost { flagged.push((page, trace_of(problem))) }
 
     expect problem.message.ends_with(
       " {(lost.size / 2).with_noun("leaf", "leaves")} would be loose"
@@ -231,7 +236,7 @@ pub fn check_refusal(
 // makes.
 pub fn check_shut(joints: [Joint], problem: Problem, pages: [Int], steps: [List<Int>]) {
   first = joints.min_by(joint => (joint.fold, joint.places.0)) else panic("the sheet opens")
-  expect [problem.line] + problem.uses.map(use => use.line) == steps[first.fold]
+  expect trace_of(problem) == steps[first.fold]
   expect problem.message == "this fold keeps the sheet from opening at its center"
   expect joints.any(joint => {
     (a, b) = joint.places
@@ -308,7 +313,7 @@ test "nested sequences give the same drawing as their folds written out" (
     for item in items {
       match item {
         :half(edge, is_over) => {
-          definitions += half_fold(edge, is_over)
+          definitions += "{fold_line(edge, is_over)}\n"
           folds.push((edge, is_over))
         }
         :previous => {
@@ -325,10 +330,7 @@ test "nested sequences give the same drawing as their folds written out" (
   sheet = "sheet {1 << across} x {1 << (folds.size - across)}\n"
   spine = "spine {folds[folds.size - 1].0.name}"
   named = "{definitions}{sheet}do s2\n{spine}"
-  written_out = sheet + folds.map(((edge, is_over)) => half_fold(edge, is_over)).join("") + spine
+  written_out =
+    sheet + folds.map(((edge, is_over)) => "{fold_line(edge, is_over)}\n").join("") + spine
   expect draw(evaluate(named.lines())) == draw(evaluate(written_out.lines()))
-}
-
-fn half_fold(edge: Heading, is_over: Bool) -> Text {
-  "fold {edge.name} {if is_over { "over" } else { "under" }} {edge.opposite}\n"
 }
