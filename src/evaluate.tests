@@ -1,6 +1,8 @@
-// Takes a script with a semicolon between its lines, and returns its problems and their notes.
+import ./samples { folio, gate_fold, lines_of, loose_folio, tucked, zigzag }
+
+// A script's problems, each followed by its notes.
 fn problems(script: Str) -> List<Text> {
-  _ = evaluate(script.split(';').list()) catch refusal {
+  _ = evaluate(lines_of(script)) catch refusal {
     return refusal.problems.flat_map(
       problem => ["{problem.line}: {problem.message}"] + problem.notes()
     )
@@ -28,22 +30,22 @@ test "a sheet that isn't folded enough is refused, without being built" {
 }
 
 test "page numbers carry on from one sheet to the next" {
-  folio = "fold left under right\nspine left"
-  layouts = evaluate("sheet 2x2\nfold top over bottom\n{folio}\nsheet 2x1\n{folio}".lines())
+  script = "sheet 2x2; fold top over bottom; fold left under right; spine left; {folio}"
+  layouts = evaluate(lines_of(script))
   expect layouts.map(layout => (layout.paging.first_page, layout.paging.last_page()))
     == [(1, 8), (9, 12)]
 }
 
 test "every sheet's problem is reported" {
   bad = "sheet 2x1; fold left 2 over right; spine left"
-  expect problems("{bad}; sheet 2x1; fold left over right; spine left; {bad}") == [
+  expect problems("{bad}; {folio}; {bad}") == [
     "2: the bundle is 2 leaves wide, so a fold can lift at most 1",
     "8: the bundle is 2 leaves wide, so a fold can lift at most 1",
   ]
 }
 
 test "a spine on an open edge is flagged itself" {
-  expect problems("sheet 2x1; fold left over right; spine right") == [
+  expect problems(loose_folio) == [
     "3: the bundle has no fold at its right edge, so 2 leaves would be loose",
     "Pages 1-4 would fall out.",
     "With these folds, `spine left` would hold every leaf.",
@@ -56,8 +58,7 @@ test "a spine on an open edge is flagged itself" {
 }
 
 test "the fold that closes a gate fold is flagged once, for both gates" {
-  gates = "sheet 4x1; fold left 1 over right; fold right 1 over left"
-  expect problems("{gates}; fold left over right; spine left") == [
+  expect problems(gate_fold) == [
     "4: this fold prevents binding: 2 leaves would be loose",
     "It puts the sheet's left and right edges in line with a crease that ends up at the spine (line 5).",
     "Pages 3-6 would fall out.",
@@ -80,7 +81,6 @@ test "two folds can each strand a leaf" {
 }
 
 test "loose pages have their numbers in the whole book" {
-  folio = "sheet 2x1; fold left over right; spine left"
   letter = "sheet 3x2; fold right 1 over left; fold left over right; fold top over bottom"
   expect problems("{folio}; {letter}; spine left") == [
     "6: this fold prevents binding: 2 leaves would be loose",
@@ -91,33 +91,27 @@ test "loose pages have their numbers in the whole book" {
 }
 
 test "loose pages skip those of the sheets inside" {
-  gates = "sheet 4x1; fold left 1 over right; fold right 1 over left; fold left over right"
-  quarto = "sheet 2x2 inside; fold top under bottom; fold left under right; spine left"
-  expect problems("{gates}; spine left; {quarto}").has("Pages 3-4, 13-14 would fall out.")
+  inner = "sheet 2x2 inside; fold top under bottom; fold left under right; spine left"
+  expect problems("{gate_fold}; {inner}").has("Pages 3-4, 13-14 would fall out.")
 }
 
 test "the middle leaf of a refused sheet comes before the sheets inside it" {
   letter = "sheet 3x1; fold right 1 over left; fold left over right; spine left"
-  open = "sheet 2x1 inside; fold left over right; spine right"
-  expect problems("{letter}; {open}").filter(note => note.starts_with("Pages"))
+  expect problems("{letter}; {tucked(loose_folio)}").filter(note => note.starts_with("Pages"))
     == ["Pages 3-4 would fall out.", "Pages 5-8 would fall out."]
 }
 
 const sewing =
   "The sheets of a section are opened at their centers, and sewn once through them all."
 
-pub const zigzag =
-  "fold left 1 over right; fold left 1 under right; fold left over right; spine left"
-
 test "a zigzag can't be the outer or the innermost sheet of a section" {
-  folio = "fold left under right; spine left"
-  expect problems("sheet 4x1; {zigzag}; sheet 2x1; {folio}; sheet 2x1 inside; {folio}") == []
-  expect problems("sheet 4x1; {zigzag}; sheet 2x1 inside; {folio}") == [
+  expect problems("{zigzag}; {folio}; {tucked(folio)}") == []
+  expect problems("{zigzag}; {tucked(folio)}") == [
     "2: this fold keeps the sheet from opening at its center",
     "It makes a crease at the spine that joins pages 1-2 to pages 3-4, so both leaves are on one side of the center.",
     sewing,
   ]
-  expect problems("sheet 2x1; {folio}; sheet 4x1 inside; {zigzag}") == [
+  expect problems("{folio}; {tucked(zigzag)}") == [
     "5: this fold keeps the sheet from opening at its center",
     "It makes a crease at the spine that joins pages 3-4 to pages 5-6, so both leaves are on one side of the center.",
     sewing,
@@ -125,8 +119,7 @@ test "a zigzag can't be the outer or the innermost sheet of a section" {
 }
 
 test "each sheet of a section reports only the first kind of problem that it has" {
-  gates = "fold left 1 over right; fold right 1 over left; fold left over right; spine left"
-  script = "sheet 4x1; spine left; sheet 4x1 inside; {gates}; sheet 4x1 inside; {zigzag}"
+  script = "sheet 4x1; spine left; {tucked(gate_fold)}; {tucked(zigzag)}"
   expect problems(script).filter(line => line[0].is_digit()) == [
     "2: the bundle is still 4 x 1 leaves",
     "6: this fold prevents binding: 2 leaves would be loose",

@@ -7,6 +7,13 @@ pub const folio = """
   spine left
   """
 
+// Its spine is on the open edge, so both its leaves are loose.
+pub const loose_folio = """
+  sheet 2 x 1
+  fold left under right
+  spine right
+  """
+
 // A script needs this before a `quarto` or an `octavo`.
 pub const define_quarto = """
   define quarto
@@ -58,4 +65,9 @@ pub const gate_fold = """
 pub fn tucked(sheet: Str) -> Text {
   (sheet_line, some(steps)) = sheet.cut('\n') else panic("a sheet has several lines")
   "{sheet_line} inside\n{steps}"
+}
+
+// So that a short script fits on one line of a test, a semicolon ends a line too.
+pub fn lines_of(script: Str) -> List<Str> {
+  script.lines().flat_map(line => line.split(';').list())
 }
