@@ -2,7 +2,7 @@
 import ./geometry { Edge }
 import ./layout { Layout, Side, Spot }
 import ./one_sheet { PlacedSheet }
-import ./paging { Paging }
+import ./paging { Place }
 
 const key = "Each arrow points to the top of its page. Double lines are the folds at the spine.\n"
 
@@ -61,31 +61,31 @@ fn add_side(edit out: Text, layout: Layout, side: Side) {
   add_rule(edit out, layout, :bottom, cell_width)
 }
 
-// `number` counts the book's sheets from 1.
-fn add_heading(edit out: Text, layout: Layout, number: Int) {
+fn add_heading(edit out: Text, layout: Layout, place: Place) {
   paging = layout.paging
-  out.add("Sheet {number}: {layout.sheet.columns} x {layout.sheet.rows} leaves, ")
+  out.add("Sheet {place.number}: {layout.sheet.columns} x {layout.sheet.rows} leaves, ")
   out.add("pages {paging.first_page}-")
   if paging.holds_another() {
     out.add("{paging.center()} and {paging.page_of(paging.first_half())}-")
   }
 
   out.add("{paging.last_page()}")
-  if paging.is_inside { out.add(", inside sheet {number - 1}") }
+  if paging.is_inside { out.add(", inside sheet {place.number - 1}") }
   out.add("\n")
 }
 
-// `outer` and `inner` are the indexes of the section's first and last sheets.
-fn add_section(edit out: Text, outer: Int, whole: Paging, inner: Int, center: Int) {
-  out.add(
-    "\nSection: sheets {outer + 1}-{inner + 1}, pages {whole.first_page}-{whole.last_page()}. "
-  )
+// The line that follows a section's innermost sheet, whose layout and place these are.
+fn add_section(edit out: Text, layout: Layout, place: Place) {
+  Place { number, outer_number, outer_paging } = place
+  center = layout.paging.center()
+  out.add("\nSection: sheets {outer_number}-{number}, ")
+  out.add("pages {outer_paging.first_page}-{outer_paging.last_page()}. ")
   out.add("Sew through spread {center}-{center + 1}.\n")
 }
 
 // A sheet's part of the output, which is the same in the whole book and by itself.
-fn add_sheet(edit out: Text, layout: Layout, index: Int, outer: Int, outer_paging: Paging) {
-  add_heading(edit out, layout, index + 1)
+fn add_sheet(edit out: Text, layout: Layout, place: Place) {
+  add_heading(edit out, layout, place)
   out.add("\nFront\n")
   add_side(edit out, layout, :front)
   out.add("\nBack (turn the sheet over from left to right)\n")
@@ -97,7 +97,7 @@ fn add_sheet(edit out: Text, layout: Layout, index: Int, outer: Int, outer_pagin
   }
 
   if layout.paging.is_inside and not layout.paging.holds_another() {
-    add_section(edit out, outer, outer_paging, index, layout.paging.center())
+    add_section(edit out, layout, place)
   }
 
   out.add("\n")
@@ -108,7 +108,13 @@ pub fn draw(layouts: [Layout]) -> Text {
   var out = "", outer = 0
   for index, layout in layouts {
     if not layout.paging.is_inside { outer = index }
-    add_sheet(edit out, layout, index, outer, layouts[outer].paging)
+    place = Place {
+      number: index + 1,
+      outer_number: outer + 1,
+      outer_paging: layouts[outer].paging,
+    }
+
+    add_sheet(edit out, layout, place)
   }
 
   out + key
@@ -116,6 +122,6 @@ pub fn draw(layouts: [Layout]) -> Text {
 
 pub fn draw_sheet(placed: PlacedSheet) -> Text {
   var out = ""
-  add_sheet(edit out, placed.layout, placed.index, placed.outer, placed.outer_paging)
+  add_sheet(edit out, placed.layout, placed.place)
   out + key
 }

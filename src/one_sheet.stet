@@ -2,13 +2,12 @@
 import ./evaluate { evaluate, is_refusal_of, lay_out_sheets }
 import ./judging { can_be_bound, is_right_layout, is_what_lay_out_returns }
 import ./layout { Layout }
-import ./paging { Paging }
+import ./paging { Place }
 import ./problem { Problem, Refusal }
 import ./script { Script, SheetPlan, parse }
 import ./stitches { is_sewn_with, stitches_hold_sheet }
 
-// A sheet with its place in the book. `outer` is the index of its section's first sheet.
-pub data PlacedSheet { layout: Layout, index: Size, outer: Size, outer_paging: Paging }
+pub data PlacedSheet { layout: Layout, place: Place }
 
 pub data NoSuchSheet { sheet_count: Size }
 
@@ -54,11 +53,11 @@ spec fn has_good_sheet(script: Script, index: Int) -> Bool {
 
 spec fn is_sheet_of(placed: PlacedSheet, script: Script, index: Int) -> Bool {
   0 <= index < script.sheets.size
-    and placed.index == index
     and is_right_layout(placed.layout, script.sequences, script.sheets[index])
     and is_what_lay_out_returns(placed.layout, script.sequences, script.sheets[index])
-    and placed.outer == section_around(script, index).0
-    and placed.outer_paging == script.sheets[placed.outer].paging
+    and placed.place.number == index + 1
+    and placed.place.outer_number == section_around(script, index).0 + 1
+    and placed.place.outer_paging == script.sheets[section_around(script, index).0].paging
 }
 
 // Whether there's one problem for each of these sheets in turn, which flags just its `sheet` line.
@@ -142,8 +141,8 @@ pub fn evaluate_sheet(source: [Str], number: Int) -> PlacedSheet {
     if outer <= other <= inner { stitches_hold_sheet(parsed, other, index) }
   }
 
-  layout = layouts.swap_remove(index - outer)
-  PlacedSheet { layout, index, outer, outer_paging: parsed.sheets[outer].paging }
+  place = Place { number, outer_number: outer + 1, outer_paging: parsed.sheets[outer].paging }
+  PlacedSheet { layout: layouts.swap_remove(index - outer), place }
 }
 
 // A sheet has the very same layout by itself as in the whole book.

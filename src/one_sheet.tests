@@ -1,4 +1,5 @@
 import ./drawing { draw_sheet }
+import ./paging { Paging }
 import ./samples { folio, lines_of, loose_folio, tucked, zigzag }
 
 // What's shown for one sheet: its drawing, or else its problems.

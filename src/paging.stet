@@ -67,6 +67,10 @@ pub fn Paging.holds_another(self) -> Bool { @pages_inside > 0 }
 
 pub fn Paging.shares_section(self) -> Bool { @is_inside or @holds_another() }
 
+// A sheet's place in the book: its own number, and the number and pages of the outermost sheet of
+// its section, which may be itself. Sheets are numbered from 1, as in their headings.
+pub data Place { number: Int, outer_number: Int, outer_paging: Paging }
+
 pub spec fn page_count(pagings: [Paging]) -> Int { pagings.sum(paging => 2 * paging.leaf_count) }
 
 // A section starts after all the pages of the sheets before it. A tucked sheet starts after the
