@@ -51,10 +51,11 @@ fn Leaf.is_lifted(self, extent: Extent, fold: Fold) -> Bool {
 
 fn Leaf.after(self, extent: Extent, fold: Fold) -> Leaf {
   require extent.allows(fold)
-  claim result.panel == @panel
   claim if is_within(extent, @across.at, @down.at) { result == moved(self, extent, fold) }
 
-  // A leaf is turned over if it's lifted, and otherwise lies the same way round as before.
+  // `moved` is the rule, and these would catch a slip in it: a leaf stays the same piece of paper,
+  // is turned over if it's lifted, and otherwise lies the same way round as before.
+  claim result.panel == @panel
   claim (result.is_front_up() != @is_front_up()) == @is_lifted(extent, fold)
   claim if not @is_lifted(extent, fold) {
     result.across.is_mirrored == @across.is_mirrored
@@ -143,9 +144,6 @@ spec fn is_before(sheet: Extent, panel: Panel, column: Int, row: Int) -> Bool {
 pub fn Bundle.flat(sheet: Extent) -> Bundle {
   claim result.sheet == sheet and result.extent == sheet
   claim result.leaves == flat_stack(sheet.columns, sheet.rows)
-  claim every leaf in result.leaves {
-    leaf.across == Lie { at: leaf.panel.column } and leaf.down == Lie { at: leaf.panel.row }
-  }
 
   var leaves = List<Leaf>()
   leaves.reserve(sheet.columns * sheet.rows)
@@ -171,13 +169,6 @@ pub fn Bundle.folded(self, fold: Fold) -> Bundle {
   require @extent.allows(fold)
   claim result.sheet == @sheet and result.extent == @extent.after(fold)
   claim result.leaves == folded_stack(@leaves, @extent, fold)
-
-  // The layers that move end up in reverse order, all above the others or all below them.
-  spec lifted = @leaves.filter(leaf => leaf.is_lifted(@extent, fold)).reversed()
-  spec unmoved = @leaves.filter(leaf => not leaf.is_lifted(@extent, fold))
-  spec order = if fold.way == :over { lifted + unmoved } else { unmoved + lifted }
-  claim result.leaves.size == order.size
-  claim every depth, leaf in order { result.leaves[depth] == leaf.after(@extent, fold) }
 
   extent = @extent
   flap = @leaves.filter(leaf => leaf.is_lifted(extent, fold)).reversed()

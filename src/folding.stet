@@ -58,17 +58,6 @@ fn describe_length(extent: Extent, axis: Axis) -> Text {
 fn exact_fold(extent: Extent, step: FoldStep, line: Int) -> Fold {
   claim fold_for(extent, step) == if succeeds { some(result) } else { none }
   claim if fails problem { problem.line == line and problem.loose_pages.is_empty() }
-  claim if succeeds {
-    extent.allows(result) and result.edge == step.edge and result.way == step.way
-  }
-
-  claim if succeeds {
-    if step.flap is some(flap) {
-      result.flap == flap
-    } else {
-      2 * result.flap == extent.along(step.edge.axis)
-    }
-  }
 
   FoldStep { edge, way, .. } = step
   length = extent.along(edge.axis)

@@ -58,6 +58,7 @@ pub spec fn moved(leaf: Leaf, extent: Extent, fold: Fold) -> Leaf {
   if axis == :across { Leaf { ..leaf, across: lie } } else { Leaf { ..leaf, down: lie } }
 }
 
+// The layers that move end up in reverse order, all above the others or all below them.
 pub spec fn folded_stack(stack: [Leaf], extent: Extent, fold: Fold) -> [Leaf] {
   claim every after in result {
     any leaf in stack { after == moved(leaf, extent, fold) }
