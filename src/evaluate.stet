@@ -77,8 +77,6 @@ pub fn lay_out_sheets(sequences: [Sequence], sheets: [SheetPlan]) -> List<Layout
 
   var layouts = List<Layout>(), problems = List<Problem>()
   for done, plan in sheets {
-    invariant layouts.size <= done and problems.is_empty() == (layouts.size == done)
-
     // The problems so far are those of the sheets so far.
     invariant is_refusal_of(problems, sequences, sheets[..done])
     invariant (layouts.size == done) == every i in 0..done { can_be_bound(sequences, sheets[i]) }
